@@ -1,0 +1,17 @@
+# Notes
+
+## Open questions about the spec
+- **Which statute?** The spec names none. Its events are those of the federal Speedy Trial Act, 18 U.S.C. § 3161, so the program follows that, with a limit of 70 days. No lawyer has reviewed this reading.
+- **Does a deadline on a weekend or a holiday move?** Fed. R. Crim. P. 45(a) may carry it to the next court day, but the spec says that the counted days total exactly the limit. So it doesn't move.
+- **Does a period that begins the day after the last counted day extend the deadline?** Some courts would allow a trial during it. Here the deadline is always the last counted day, which is the earlier answer.
+- **Is a continuance "open" until its last day has passed?** Here it isn't, since the order fixes its end. A period is open when the docket doesn't say when it ends.
+- **Are the days on which a motion is filed and decided both excluded?** The circuits have differed. Here both are, as are the first and last days of every other period.
+
+## Rules that must always hold
+1. No day is excluded twice: merged excludable periods never overlap.
+2. No excluded day is lost or made up: the merged periods cover exactly the days that some period on the docket covers.
+3. Every day after the start, through the deadline, is either counted or excluded, never both.
+4. The counted days total exactly the statutory limit, and the deadline is the last of them.
+5. While any excludable period is open, the deadline is marked provisional, on the screen and on the clipboard, and is never presented as final.
+6. A continuance without the judge's findings never costs my client a day.
+7. A line that can't be understood is never skipped: I get its number and no deadline.
