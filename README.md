@@ -1,0 +1,3 @@
+# Speedy trial clock
+
+Counts the days toward a trial deadline from a docket's events.

@@ -1,0 +1,5 @@
+must be proved
+
+import ./periods
+
+fn main() { _ = periods.merge([]) }
