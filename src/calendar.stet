@@ -2,3 +2,5 @@
 import time
 
 pub type Day = time.DayNumber
+
+pub const last_day: Day = 2_932_896  // December 31, 9999

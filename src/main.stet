@@ -1,5 +1,6 @@
 must be proved
 
+import ./ledger
 import ./periods
 
-fn main() { _ = periods.merge([]) }
+fn main() { _ = ledger.count(0, 70, periods.merge([])) }
