@@ -1,6 +1,15 @@
 // Days, as numbers that can be compared and counted.
-import time
+import time { Date }
 
 pub type Day = time.DayNumber
 
 pub const last_day: Day = 2_932_896  // December 31, 9999
+
+// Reads a date that's written as YYYY-MM-DD.
+pub fn parse(text: Str) -> Day? { (try Date.parse(text)).day_number() }
+
+pub fn iso(day: Day) -> Text { "{Date.from_day_number(day)}" }
+
+expect iso(last_day) == "9999-12-31"
+expect parse("1970-01-02") == 1
+expect parse("2026-02-29") is none

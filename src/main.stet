@@ -1,6 +1,10 @@
 must be proved
 
+import ./entries
 import ./ledger
 import ./periods
 
-fn main() { _ = ledger.count(0, 70, periods.merge([])) }
+fn main() {
+  _ = entries.parse("")
+  _ = ledger.count(0, 70, periods.merge([]))
+}

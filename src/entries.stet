@@ -1,0 +1,117 @@
+// Reads the lines of a docket file, each of which is `DATE EVENT` or `DATE EVENT: TEXT`.
+import ./calendar { Day }
+import ./periods { Period }
+
+// The things that begin on one line of the docket and end on another.
+pub table Kind | noun: Str           | began: Str                | ended: Str {
+  motion       | "motion"            | "motion filed"            | "motion decided"
+  competency   | "competency exam"   | "competency exam ordered" | "competency decided"
+  codefendant  | "codefendant delay" | "codefendant delay began" | "codefendant delay ended"
+}
+
+// The lines about one matter are tied together by its kind and name. The name may be empty.
+pub data Subject { kind: Kind, name: Text }
+
+pub data Continuance { period: Period, findings: Text? }
+
+pub type Event =
+  | indictment
+  | appearance
+  | arraignment
+  | began(Subject)
+  | submitted(Subject)
+  | ended(Subject)
+  | continuance(Continuance)
+
+pub data Entry { line: Int, day: Day, event: Event }
+
+// Something that's wrong with one line of the docket.
+pub data Mistake { line: Int, message: Text }
+
+type Unreadable { message: Text }
+
+pub fn Subject.label(self) -> Text {
+  if @name.is_empty() { @kind.noun } else { "{@kind.noun} \"{@name}\"" }
+}
+
+pub fn parse(docket: Str) -> List<Entry> {
+  var entries = List<Entry>()
+  for index, text in docket.lines() {
+    line = index + 1
+    entry = parse_line(line, text) catch e { fail Mistake { line, message: e.message } }
+    if entry is some(found) { entries.push(found) }
+  }
+
+  entries
+}
+
+// Returns none for a blank line or a comment.
+fn parse_line(line: Int, text: Str) -> Entry? {
+  // This comes first, since an editor may show a stray CR as a line break, with an event after it.
+  if text.chars.any(c => c != '\t' and c.is_unsafe_to_print()) {
+    fail Unreadable { message: "there's a control character here. Save the docket as plain text" }
+  }
+
+  if text.is_blank() or text.trim().starts_with("#") { return none }
+  (head, tail) = text.cut(':')
+  (date, phrase) = single_spaced(head).cut(' ')
+  day = parse_date(date)
+  event = parse_event(day, (phrase else "").lower_ascii(), single_spaced(tail else ""))
+  Entry { line, day, event }
+}
+
+fn single_spaced(text: Str) -> Text { text.words().list().join(" ") }
+
+fn parse_date(text: Str) -> Day {
+  calendar.parse(text)
+    else fail Unreadable { message: "\"{text}\" isn't a date in the form YYYY-MM-DD" }
+}
+
+fn parse_event(day: Day, phrase: Str, text: Str) -> Event {
+  for kind in Kind.all {
+    if phrase == kind.began { return :began(Subject { kind, name: text }) }
+    if phrase == kind.ended { return :ended(Subject { kind, name: text }) }
+  }
+
+  match phrase.words().list() {
+    ["indictment"] | ["information"] => :indictment
+    ["first", "appearance"] => :appearance
+    ["arraignment"] => :arraignment
+    ["motion", "submitted"] => :submitted(Subject { kind: :motion, name: text })
+    ["continuance", "through", last, stance, "findings"] =>
+      continuance(day, parse_date(last), stance, text)
+    ["continuance", "from", from, "through", last, stance, "findings"] => {
+      first = parse_date(from)
+      if first < day {
+        fail Unreadable { message: "a continuance can't begin before its order" }
+      }
+
+      continuance(first, parse_date(last), stance, text)
+    }
+    ["continuance", ..] => fail Unreadable { message: continuance_forms }
+    else => fail Unreadable { message: "\"{phrase}\" isn't an event. Use one of: {phrases()}" }
+  }
+}
+
+const continuance_forms =
+  "write \"continuance through DATE\", and then \"with findings: TEXT\" or \"without findings\""
+
+fn phrases() -> Text {
+  paired = Kind.all.map(kind => "{kind.began}, {kind.ended}").join(", ")
+  "indictment, information, first appearance, arraignment, continuance, motion submitted, {paired}"
+}
+
+fn continuance(first: Day, last: Day, stance: Str, text: Str) -> Event {
+  if last < first {
+    fail Unreadable { message: "the continuance ends before it begins" }
+  }
+
+  findings: Text? = match stance {
+    "with" if text.is_empty() => fail Unreadable { message: "give the findings after a colon" }
+    "with" => text
+    "without" => none
+    else => fail Unreadable { message: continuance_forms }
+  }
+
+  :continuance(Continuance { period: Period { first, last }, findings })
+}

@@ -1,0 +1,69 @@
+// Day 0 is January 1, 1970, so these tests use that month.
+fn event(text: Str) -> Event { parse("1970-01-03 {text}")[0].event }
+
+fn complaint(docket: Str) -> Text {
+  _ = parse(docket) catch e { return "{e.line}: {e.message}" }
+  "accepted"
+}
+
+fn motion(name: Str) -> Subject { Subject { kind: :motion, name } }
+
+test "each event is read" {
+  expect event("indictment") == :indictment
+  expect event("information: one count") == :indictment
+  expect event("first appearance") == :appearance
+  expect event("arraignment") == :arraignment
+  expect event("motion filed: suppress") == :began(motion("suppress"))
+  expect event("motion submitted: suppress") == :submitted(motion("suppress"))
+  expect event("motion decided: suppress") == :ended(motion("suppress"))
+  expect event("competency exam ordered") == :began(Subject { kind: :competency, name: "" })
+  expect event("competency decided") == :ended(Subject { kind: :competency, name: "" })
+  expect event("codefendant delay began: Roe")
+    == :began(Subject { kind: :codefendant, name: "Roe" })
+  expect event("codefendant delay ended: Roe")
+    == :ended(Subject { kind: :codefendant, name: "Roe" })
+}
+
+test "a continuance runs from its order, or from a later day that it names" {
+  expect event("continuance through 1970-01-09 with findings: new counsel")
+    == :continuance(Continuance { period: Period { first: 2, last: 8 }, findings: "new counsel" })
+  expect event("continuance from 1970-01-05 through 1970-01-05 without findings: calendar")
+    == :continuance(Continuance { period: Period { first: 4, last: 4 }, findings: none })
+}
+
+test "spacing and the event's case don't matter, and a name keeps its colons and #" {
+  expect event("\t Motion  FILED :  ECF #12:  Peña ") == :began(motion("ECF #12: Peña"))
+}
+
+test "comments, blank lines, CR LF and a byte order mark leave the line numbers right" {
+  expect parse("\u{feff}# U.S. v. Doe\r\n\r\n  # note\r\n1970-01-02 indictment\r\n")
+    == [Entry { line: 4, day: 1, event: :indictment }]
+}
+
+test "a line that can't be understood is refused by its number" {
+  expect complaint("\n3/2/2026 indictment") == "2: \"3/2/2026\" isn't a date in the form YYYY-MM-DD"
+  expect complaint("2026-02-30 indictment").contains("isn't a date")
+  expect complaint(": note").contains("isn't a date")
+  expect complaint("2026-03-02").starts_with("1: \"\" isn't an event")
+  expect complaint("2026-03-02 motion field: x").starts_with("1: \"motion field\" isn't an event")
+  expect complaint("2026-03-02 motion filed to suppress").contains("isn't an event")
+}
+
+test "a continuance has to say when it ends and whether there are findings" {
+  order = "2026-03-02 continuance"
+  expect complaint(order) == "1: {continuance_forms}"
+  expect complaint("{order} through 2026-04-01: no findings") == "1: {continuance_forms}"
+  expect complaint("{order} through 2026-04-01 no findings") == "1: {continuance_forms}"
+  expect complaint("{order} through 2026-04-01 with findings:")
+    == "1: give the findings after a colon"
+  expect complaint("{order} through soon without findings").contains("isn't a date")
+  expect complaint("{order} through 2026-03-01 without findings")
+    == "1: the continuance ends before it begins"
+  expect complaint("{order} from 2026-03-01 through 2026-04-01 with findings: x")
+    == "1: a continuance can't begin before its order"
+}
+
+test "an event can't hide behind an odd line break, and a name can't control the terminal" {
+  odd = each("\r", "\u{b}", "\u{85}", "\u{2028}", "\u{1b}")
+  expect complaint("# note{odd}2026-03-02 motion filed").starts_with("1: there's a control")
+}
