@@ -1,10 +1,11 @@
 must be proved
 
+import ./docket
 import ./entries
 import ./ledger
 import ./periods
 
 fn main() {
-  _ = entries.parse("")
+  _ = docket.Docket(entries.parse(""), 0)
   _ = ledger.count(0, 70, periods.merge([]))
 }

@@ -1,0 +1,51 @@
+import ./samples { day }
+
+fn checked(lines: [Str]) -> Docket { Docket(entries.parse(lines.join("\n")), day("2026-06-01")) }
+
+fn complaint(lines: [Str]) -> Text {
+  _ = checked(lines) catch e { return "{e.line}: {e.message}" }
+  "accepted"
+}
+
+test "a ruling is found by the motion's name, wherever it is in the file" {
+  docket = checked([
+    "2026-04-09 motion decided: suppress",
+    "2026-04-02 motion filed: sever",
+    "2026-04-01 motion filed: suppress",
+  ])
+
+  expect docket.day_of(:ended(Subject { kind: :motion, name: "suppress" })) == day("2026-04-09")
+  expect docket.day_of(:ended(Subject { kind: :motion, name: "sever" })) is none
+}
+
+test "nothing ends that didn't begin under the same kind and name" {
+  expect complaint(["2026-04-01 motion filed: suppress", "2026-04-09 motion decided: supress"])
+    == "2: there's no \"motion filed\" line for motion \"supress\""
+  expect complaint(["2026-04-01 motion filed", "2026-04-09 competency decided"])
+    == "2: there's no \"competency exam ordered\" line for competency exam"
+  expect complaint(["2026-04-01 motion submitted"]).starts_with("1: there's no")
+}
+
+test "a motion is filed, submitted and decided in that order, if only within a day" {
+  filed = "2026-04-02 motion filed"
+  expect complaint([filed, "2026-04-01 motion decided"]) == "2: this can't be dated before line 1"
+  expect complaint([filed, "2026-04-01 motion submitted"]) == "2: this can't be dated before line 1"
+  expect complaint([filed, "2026-04-05 motion decided", "2026-04-06 motion submitted"])
+    == "2: this can't be dated before line 3"
+  expect complaint(["2026-04-02 motion decided", "2026-04-02 motion submitted", filed])
+    == "accepted"
+}
+
+test "an event that would be ambiguous can't be repeated" {
+  event = each("indictment", "motion filed: x", "motion submitted: x", "competency decided")
+  expect complaint(["2026-04-01 {event}", "2026-04-02 {event}"])
+    .starts_with("2: this repeats line 1")
+}
+
+expect complaint(["2026-04-01 arraignment", "2026-04-02 arraignment"]) == "accepted"
+
+test "an event can't be dated in the future, though a continuance can run into it" {
+  expect complaint(["2026-06-01 continuance through 2027-01-01 without findings"]) == "accepted"
+  expect complaint(["2026-04-01 motion filed", "2026-06-02 motion decided"])
+    == "2: 2026-06-02 is still to come on 2026-06-01. To count as of a later day, use --as-of"
+}
