@@ -1,14 +1,12 @@
-import ./samples { day }
-
-fn checked(lines: [Str]) -> Docket { Docket(entries.parse(lines.join("\n")), day("2026-06-01")) }
+import ./samples { day, docket_of }
 
 fn complaint(lines: [Str]) -> Text {
-  _ = checked(lines) catch e { return "{e.line}: {e.message}" }
+  _ = docket_of(lines) catch e { return "{e.line}: {e.message}" }
   "accepted"
 }
 
 test "a ruling is found by the motion's name, wherever it is in the file" {
-  docket = checked([
+  docket = docket_of([
     "2026-04-09 motion decided: suppress",
     "2026-04-02 motion filed: sever",
     "2026-04-01 motion filed: suppress",

@@ -4,8 +4,9 @@ import ./docket
 import ./entries
 import ./ledger
 import ./periods
+import ./statute
 
 fn main() {
-  _ = docket.Docket(entries.parse(""), 0)
+  _ = statute.start(docket.Docket(entries.parse(""), 0))
   _ = ledger.count(0, 70, periods.merge([]))
 }

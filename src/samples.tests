@@ -1,4 +1,11 @@
 // Helpers that the tests share.
 import ./calendar { Day }
+import ./docket { Docket }
+import ./entries
 
 pub fn day(date: Str) -> Day { calendar.parse(date) else panic("a test has a bad date") }
+
+// The docket with these lines, as of June 1, 2026.
+pub fn docket_of(lines: [Str]) -> Docket {
+  Docket(entries.parse(lines.join("\n")), day("2026-06-01"))
+}

@@ -1,0 +1,78 @@
+// What the Speedy Trial Act, 18 U.S.C. § 3161, makes of each event on a docket.
+import ./calendar { Day }
+import ./docket { Docket }
+import ./entries { Entry, Subject }
+import ./periods { Period }
+
+pub const days_to_trial = 70    // § 3161(c)(1)
+pub const advisement_days = 30  // § 3161(h)(1)(H)
+
+// An excludable period, and the entry that began it. It's open if the docket doesn't say when it
+// ended, and then it's taken to run through the docket's `as_of` day.
+pub data Exclusion { entry: Entry, period: Period, is_open: Bool = false }
+
+pub table NotStarted | message: Str {
+  no_indictment      | "the docket has no indictment or information"
+  no_appearance      | "the docket has no first appearance or arraignment"
+}
+
+// The clock starts with the indictment or the defendant's first appearance, whichever is later. An
+// arraignment is an appearance.
+pub fn start(docket: Docket) -> Day {
+  indicted = docket.day_of(:indictment) else fail NotStarted.no_indictment
+  appearances = docket.entries.filter(entry => entry.event is :appearance | :arraignment)
+  first = appearances.min_by(entry => entry.day) else fail NotStarted.no_appearance
+  max(indicted, first.day)
+}
+
+// Whether this entry excludes this day.
+pub spec fn excludes(docket: Docket, entry: Entry, day: Int) -> Bool {
+  match entry.event {
+    :began(subject) => entry.day <= day <= (docket.day_of(:ended(subject)) else docket.as_of)
+      and if docket.day_of(:submitted(subject)) is some(submitted) { day <= submitted + 30 }
+    :continuance(order) =>
+      order.findings is not none and order.period.first <= day <= order.period.last
+    :arraignment => day == entry.day
+    else => false
+  }
+}
+
+// Whether this entry began something that no entry ends.
+pub spec fn is_unfinished(docket: Docket, entry: Entry) -> Bool {
+  entry.event is :began(subject)
+    and every other in docket.entries { other.event != :ended(subject) }
+}
+
+pub fn exclusion(docket: Docket, entry: Entry) -> Exclusion? {
+  claim every day: Int {
+    excludes(docket, entry, day)
+      == (result is some(it) and it.period.first <= day <= it.period.last)
+  }
+
+  claim is_unfinished(docket, entry) == (result is some(it) and it.is_open)
+
+  // A continuance without findings never costs the defendant a day: § 3161(h)(7)(A).
+  claim if entry.event is :continuance(order) and order.findings is none { result is none }
+
+  match entry.event {
+    :began(subject) => pending_time(docket, entry, subject)
+    :continuance(order) if order.findings is none => none
+    :continuance(order) => Exclusion { entry, period: order.period }
+
+    // This is a proceeding concerning the defendant: § 3161(h)(1).
+    :arraignment => Exclusion { entry, period: Period { first: entry.day, last: entry.day } }
+    :indictment | :appearance | :submitted(_) | :ended(_) => none
+  }
+}
+
+// A motion stays open when its time under advisement runs out, since a hearing or a call for more
+// briefs would stop the clock again.
+fn pending_time(docket: Docket, entry: Entry, subject: Subject) -> Exclusion {
+  ended = docket.day_of(:ended(subject))
+  var last = ended else docket.as_of
+  if docket.day_of(:submitted(subject)) is some(submitted) and submitted + advisement_days < last {
+    last = submitted + advisement_days
+  }
+
+  Exclusion { entry, period: Period { first: entry.day, last }, is_open: ended is none }
+}
