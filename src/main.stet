@@ -1,12 +1,7 @@
 must be proved
 
-import ./docket
+import ./docket { Docket }
 import ./entries
-import ./ledger
-import ./periods
-import ./statute
+import ./trial_clock { TrialClock }
 
-fn main() {
-  _ = statute.start(docket.Docket(entries.parse(""), 0))
-  _ = ledger.count(0, 70, periods.merge([]))
-}
+fn main() { _ = TrialClock(Docket(entries.parse(""), 0), 70) }

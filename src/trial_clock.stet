@@ -1,0 +1,53 @@
+// The whole count for one case, from its docket to its deadline.
+import ./calendar { Day }
+import ./docket { Docket }
+import ./ledger { Limit, Row }
+import ./periods { Period, covers }
+import ./statute { Exclusion, excludes, is_unfinished }
+
+pub data Deadline { day: Day, is_provisional: Bool }
+
+pub type TrialClock {
+  pub readonly docket: Docket,
+  pub readonly limit: Limit,
+  pub readonly start: Day,
+  pub readonly exclusions: List<Exclusion>,
+  pub readonly merged: List<Period>,
+  pub readonly rows: List<Row>,
+  pub readonly deadline: Deadline,
+}
+  // The merged periods never overlap, and cover just the days that the docket excludes.
+  claim periods.are_apart(@merged)
+  claim every day: Int { covers(@merged, day) == is_excluded(@docket, day) }
+
+  // Each day after the start, through the deadline, is counted or excluded, and never both.
+  claim @rows.size == @deadline.day - @start
+    and ledger.accounts_for_each_day(@rows, @start, @merged)
+
+  // The counted days total the limit, and the deadline is the last of them.
+  claim @rows.count(row => not row.is_excluded) == @limit
+    and not is_excluded(@docket, @deadline.day)
+
+  // The deadline is provisional just when something on the docket began and hasn't ended.
+  claim @deadline.is_provisional == any entry in @docket.entries { is_unfinished(@docket, entry) }
+
+spec fn is_excluded(docket: Docket, day: Int) -> Bool {
+  any entry in docket.entries { excludes(docket, entry, day) }
+}
+
+pub fn TrialClock.new(take docket: Docket, limit: Limit) -> TrialClock {
+  claim if succeeds {
+    identical(result.docket, old docket) and result.limit == limit
+  }
+
+  start = statute.start(docket)
+  exclusions = docket.entries.filter_map(entry => statute.exclusion(docket, entry))
+  merged = periods.merge(exclusions.map(exclusion => exclusion.period))
+  rows = ledger.count(start, limit, merged)
+  deadline = Deadline {
+    day: rows[rows.size - 1].day,
+    is_provisional: exclusions.any(exclusion => exclusion.is_open),
+  }
+
+  TrialClock { docket, limit, start, exclusions, merged, rows, deadline }
+}
