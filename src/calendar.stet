@@ -10,6 +10,20 @@ pub fn parse(text: Str) -> Day? { (try Date.parse(text)).day_number() }
 
 pub fn iso(day: Day) -> Text { "{Date.from_day_number(day)}" }
 
+// Writes the date as a filing would.
+pub fn in_words(day: Day) -> Text {
+  date = Date.from_day_number(day)
+  "{time.month_names[date.month - 1]} {date.day}, {date.year}"
+}
+
+const weekday_names: [Str; 7] = [
+  "Monday", "Tuesday", "Wednesday", "Thursday", "Friday", "Saturday", "Sunday",
+]
+
+pub fn weekday_name(day: Day) -> Text { weekday_names[Date.from_day_number(day).weekday() - 1] }
+
+expect in_words(0) == "January 1, 1970"
+expect weekday_name(0) == "Thursday"
 expect iso(last_day) == "9999-12-31"
 expect parse("1970-01-02") == 1
 expect parse("2026-02-29") is none

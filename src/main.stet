@@ -1,7 +1,80 @@
+// speedy-trial DOCKET
+//
+// This is the only module that uses the outside world.
 must be proved
 
+import cli
+import io
+import system
+import time { Date }
+import zone
+import ./calendar { Day }
 import ./docket { Docket }
 import ./entries
+import ./ledger
+import ./report
+import ./statute
 import ./trial_clock { TrialClock }
 
-fn main() { _ = TrialClock(Docket(entries.parse(""), 0), 70) }
+// Counts the days toward a speedy trial deadline, from a text file of dated docket events.
+data Options {
+  docket: cli.File,
+  as_of: Date?,                                 // count as of this day, YYYY-MM-DD, and not today
+  limit: ledger.Limit = statute.days_to_trial,  // the days that the statute allows
+}
+
+Options is cli.Cli {
+  docket as "DOCKET", as_of as "--as-of DATE", limit as "--limit DAYS"
+}
+
+table Exit     | code: u8 {
+  bad_docket   | 1
+  cannot_start | 2
+  output_lost  | 3
+}
+
+type Failure { exit: Exit, message: Text }
+
+fn today() -> Day {
+  here = zone.local(system.time_zone()) catch e {
+    fail Failure { exit: :cannot_start, message: "{e}. Give today's date with --as-of" }
+  }
+
+  here.to_local(Clock.now()).date.day_number()
+}
+
+fn count(text: Str, as_of: Day, limit: ledger.Limit) -> TrialClock {
+  TrialClock(Docket(entries.parse(text), as_of), limit) catch e {
+    message: Text = match e {
+      entries.Mistake(mistake) => "line {mistake.line}: {mistake.message}"
+      statute.NotStarted(reason) => "the clock hasn't started: {reason.message}"
+      ledger.BeyondCalendar(_) => "the deadline would be after the year 9999"
+    }
+
+    fail Failure { exit: :bad_docket, message }
+  }
+}
+
+fn show(clock: TrialClock) {
+  io.with_stdout(add => add(report.summary(clock))) catch e {
+    fail Failure { exit: :output_lost, message: "the report is incomplete: {e}" }
+  }
+}
+
+fn run(options: Options) {
+  text = io.read_text(options.docket.path()) catch e {
+    fail Failure { exit: :cannot_start, message: "{e}" }
+  }
+
+  as_of = if options.as_of is some(date) { date.day_number() } else { today() }
+  show(count(text, as_of, options.limit))
+}
+
+fn main() -> u8 {
+  options = cli.read<Options>("speedy-trial") catch e { return cli.report(e) }
+  run(options) catch failure {
+    return io.report(failure.exit.code, "speedy-trial: {system.unquoted_line(failure.message)}")
+  }
+
+  0
+}

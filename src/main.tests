@@ -1,0 +1,70 @@
+// These tests run the real main on a simulated machine.
+import server/scenarios { CommandResult, move_clock, run_command, write_file }
+
+const doe: [u8] = embed "../examples/doe.txt"
+const doe_report: [u8] = embed "../test/doe.out"
+const started = "2026-03-02 indictment\n2026-03-09 arraignment\n"
+
+fn with_docket(docket: [u8], settings: [Str] = [], scene: fn()) {
+  scenarios.run(main, autostart: false, settings: settings, files: [("docket", docket)], scene)
+}
+
+fn refusal(exit_code: Int, message: Str) -> CommandResult {
+  CommandResult { exit_code, stderr: "speedy-trial: {message}\n" }
+}
+
+test "the example docket's whole report" with scenarios {
+  with_docket(doe, [], () => {
+    expect run_command("docket --as-of 2026-09-01")
+      == CommandResult { stdout: doe_report.utf8_lossy() }
+  })
+}
+
+test "a docket with nothing open has a final deadline, under any limit" with scenarios {
+  with_docket(started, [], () => {
+    expect run_command("docket --as-of 2026-03-09").stdout
+      .starts_with("Final deadline on this docket: Monday, May 18, 2026\n")
+    expect run_command("docket --as-of 2026-03-09 --limit 1").stdout
+      .starts_with("Final deadline on this docket: Tuesday, March 10, 2026\n")
+  })
+}
+
+test "the report says how much time is left" with scenarios {
+  with_docket(started, [], () => {
+    expect run_command("docket --as-of 2026-03-10").stdout.contains("1 day counted, 69 left.")
+    expect run_command("docket --as-of 2026-05-18").stdout.contains("70 days counted, 0 left.")
+    expect run_command("docket --as-of 2026-05-19").stdout.contains("was reached 1 day ago.")
+  })
+}
+
+test "today is the date where the user is" with scenarios {
+  (rule, today) = each(("TZ=UTC", "2026-04-02"), ("TZ=PST8", "2026-04-01"))
+  with_docket(started, [rule], () => {
+    move_clock((time.parse("2026-04-02T03:00:00Z") else panic("a bad time")) - Clock.now())
+    expect run_command("docket").stdout.contains("As of {today}:")
+  })
+}
+
+test "a docket that can't be counted gives a reason and no deadline" with scenarios {
+  with_docket(started + "2026-04-01 motion decided: x", [], () => {
+    expect run_command("docket --as-of 2026-06-01")
+      == refusal(1, "line 3: there's no \"motion filed\" line for motion \"x\"")
+
+    write_file("docket", "")
+    expect run_command("docket")
+      == refusal(1, "the clock hasn't started: the docket has no indictment or information")
+
+    write_file("docket", "9999-12-01 indictment\n9999-12-01 arraignment")
+    expect run_command("docket --as-of 9999-12-01")
+      == refusal(1, "the deadline would be after the year 9999")
+  })
+}
+
+test "a bad command line, file or time zone exits with 2" with scenarios {
+  with_docket(started, ["TZ=Nowhere/Town"], () => {
+    expect run_command("missing") == refusal(2, "\"missing\": no such file or folder")
+    expect run_command("docket --limit 0") == refusal(2, "--limit must be at least 1 (see --help)")
+    expect run_command("docket --as-of 2026-02-30").exit_code == 2
+    expect run_command("docket").exit_code == 2
+  })
+}

@@ -1,0 +1,84 @@
+// The text that the lawyer reads: the deadline first, and then how it was reached.
+import ./calendar { iso }
+import ./periods { Period }
+import ./statute { Exclusion }
+import ./trial_clock { Deadline, TrialClock }
+
+pub fn summary(clock: TrialClock) -> Text {
+  sections = [overview(clock), period_list(clock), merged_list(clock)]
+  sections.filter(section => not section.is_empty()).join("\n")
+}
+
+fn headline(deadline: Deadline) -> Text {
+  claim result.starts_with(if deadline.is_provisional { "PROVISIONAL" } else { "Final" })
+
+  date = "{calendar.weekday_name(deadline.day)}, {calendar.in_words(deadline.day)}"
+  if deadline.is_provisional {
+    "PROVISIONAL deadline: {date}"
+  } else {
+    "Final deadline on this docket: {date}"
+  }
+}
+
+fn days(count: Int) -> Text { count.with_noun("day", "days") }
+
+fn overview(clock: TrialClock) -> Text {
+  excluded = clock.rows.count(row => row.is_excluded)
+  """
+    {headline(clock.deadline)}
+    The clock started on {iso(clock.start)}. To the deadline: {days(clock.limit)} counted, {excluded.with_commas()} excluded.
+    As of {iso(clock.docket.as_of)}: {progress(clock)}.
+
+    """
+}
+
+fn progress(clock: TrialClock) -> Text {
+  as_of = clock.docket.as_of
+  if as_of > clock.deadline.day {
+    return "the limit was reached {days(as_of - clock.deadline.day)} ago"
+  }
+
+  counted = clock.rows.count(row => row.day <= as_of and not row.is_excluded)
+  "{days(counted)} counted, {(clock.limit - counted).with_commas()} left"
+}
+
+fn section(title: Str, lines: [Text]) -> Text {
+  if lines.is_empty() { "" } else { "{title}\n" + lines.map(line => "  {line}\n").join("") }
+}
+
+fn dates(period: Period) -> Text { "{iso(period.first)} to {iso(period.last)}" }
+
+fn label(exclusion: Exclusion) -> Text {
+  match exclusion.entry.event {
+    :began(subject) => subject.label() + if exclusion.is_open { " (open)" } else { "" }
+    :continuance(_) => "continuance of {iso(exclusion.entry.day)}"
+    :arraignment => "arraignment"
+    else => panic("no other event begins a period")
+  }
+}
+
+fn period_list(clock: TrialClock) -> Text {
+  lines = clock.exclusions.sorted_by(exclusion => exclusion.period.first).map(exclusion => {
+    entry = exclusion.entry
+    findings = if entry.event is :continuance(order) and order.findings is some(text) {
+      ": {text}"
+    } else {
+      ""
+    }
+
+    "{dates(exclusion.period)}  line {entry.line}, {label(exclusion)}{findings}"
+  })
+
+  section("Excludable periods", lines)
+}
+
+fn merged_list(clock: TrialClock) -> Text {
+  lines =
+    clock.merged.map(period => "{dates(period)}  {days(days_in_count(clock, period))} excluded")
+  section("Merged, so that no day is excluded twice", lines)
+}
+
+// The days of a period that are after the start and before the deadline.
+fn days_in_count(clock: TrialClock, period: Period) -> Int {
+  max(min(period.last, clock.deadline.day) - max(period.first - 1, clock.start), 0)
+}
