@@ -22,6 +22,8 @@ const weekday_names: [Str; 7] = [
 
 pub fn weekday_name(day: Day) -> Text { weekday_names[Date.from_day_number(day).weekday() - 1] }
 
+pub fn is_weekend(day: Day) -> Bool { Date.from_day_number(day).weekday() >= 6 }
+
 expect in_words(0) == "January 1, 1970"
 expect weekday_name(0) == "Thursday"
 expect iso(last_day) == "9999-12-31"

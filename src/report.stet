@@ -3,10 +3,16 @@ import ./calendar { iso }
 import ./periods { Period }
 import ./statute { Exclusion }
 import ./trial_clock { Deadline, TrialClock }
+import ./warnings
 
 pub fn summary(clock: TrialClock) -> Text {
-  sections = [overview(clock), period_list(clock), merged_list(clock)]
-  sections.filter(section => not section.is_empty()).join("\n")
+  sections = [
+    overview(clock),
+    section("Warnings", warnings.list(clock)),
+    period_list(clock),
+    merged_list(clock),
+  ]
+  sections.filter(text => not text.is_empty()).join("\n")
 }
 
 fn headline(deadline: Deadline) -> Text {

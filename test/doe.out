@@ -2,6 +2,11 @@ PROVISIONAL deadline: Wednesday, September 23, 2026
 The clock started on 2026-03-09. To the deadline: 70 days counted, 128 excluded.
 As of 2026-09-01: 48 days counted, 22 left.
 
+Warnings
+  Line 13: motion "dismiss count 2" is undecided, so its period is still open. It's excluded through 2026-09-01 for now.
+  Line 4: motion "suppress" excludes nothing after 2026-05-10, its 30th day under advisement.
+  Line 12: this continuance has no findings, so it excludes nothing.
+
 Excludable periods
   2026-03-09 to 2026-03-09  line 3, arraignment
   2026-03-20 to 2026-05-10  line 4, motion "suppress"

@@ -1,0 +1,62 @@
+// What the lawyer should look at before relying on the deadline.
+import ./calendar { iso }
+import ./entries { Subject }
+import ./statute { Exclusion, advisement_days }
+import ./trial_clock { TrialClock }
+
+// Open periods come first, since they're why a deadline is provisional.
+pub fn list(clock: TrialClock) -> List<Text> {
+  var found = List<Text>()
+  for exclusion in clock.exclusions {
+    if exclusion.is_open and exclusion.entry.event is :began(subject) {
+      found.push(
+        "Line {exclusion.entry.line}: {still_open(subject)}. It's excluded through {iso(exclusion.period.last)} for now."
+      )
+    }
+  }
+
+  for exclusion in clock.exclusions {
+    line = exclusion.entry.line
+    if advisement_note(clock, exclusion) is some(note) { found.push("Line {line}: {note}.") }
+    if exclusion.period.first > clock.deadline.day {
+      found.push("Line {line}: this period begins after the deadline, and doesn't move it.")
+    }
+  }
+
+  for entry in clock.docket.entries {
+    if entry.event is :continuance(order) and order.findings is none {
+      found.push("Line {entry.line}: this continuance has no findings, so it excludes nothing.")
+    }
+  }
+
+  if calendar.is_weekend(clock.deadline.day) {
+    found.push("The deadline is on a weekend, and hasn't been moved. See Fed. R. Crim. P. 45(a).")
+  }
+
+  found
+}
+
+fn still_open(subject: Subject) -> Text {
+  state = match subject.kind {
+    :motion | :competency => "is undecided"
+    :codefendant => "hasn't ended"
+  }
+
+  "{subject.label()} {state}, so its period is still open"
+}
+
+fn advisement_note(clock: TrialClock, exclusion: Exclusion) -> Text? {
+  :began(subject) = exclusion.entry.event else return none
+  if subject.kind is not :motion { return none }
+  (first, last) = (exclusion.period.first, exclusion.period.last)
+
+  // Leaving this line out can only make the deadline later, which is the costly mistake.
+  if clock.docket.day_of(:submitted(subject)) is none {
+    if last - first <= advisement_days { return none }
+    return "{subject.label()} has no \"motion submitted\" line. If it was under advisement for over {advisement_days} days, too much is excluded"
+  }
+
+  pending_through = clock.docket.day_of(:ended(subject)) else clock.docket.as_of
+  if pending_through == last { return none }
+  "{subject.label()} excludes nothing after {iso(last)}, its {advisement_days}th day under advisement"
+}

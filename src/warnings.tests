@@ -1,0 +1,52 @@
+import ./samples { docket_of }
+
+// These lines come first, so they keep their numbers. With no exclusions, day 70 is Monday, May 18.
+fn warnings_for(lines: [Str], limit: Int = 70) -> List<Text> {
+  list(TrialClock(docket_of(lines + ["2026-03-02 indictment", "2026-03-09 arraignment"]), limit))
+}
+
+expect warnings_for([]) == []
+
+test "each open period is named, and no closed one" {
+  expect warnings_for([
+    "2026-05-11 motion filed: sever",
+    "2026-05-11 motion filed: compel",
+    "2026-05-12 motion decided: compel",
+    "2026-05-12 competency exam ordered",
+    "2026-05-13 codefendant delay began: Roe",
+  ])
+    == [
+      "Line 1: motion \"sever\" is undecided, so its period is still open. It's excluded through 2026-06-01 for now.",
+      "Line 4: competency exam is undecided, so its period is still open. It's excluded through 2026-06-01 for now.",
+      "Line 5: codefendant delay \"Roe\" hasn't ended, so its period is still open. It's excluded through 2026-06-01 for now.",
+    ]
+}
+
+test "a motion that's under advisement too long has stopped excluding days" {
+  motion = ["2026-04-01 motion filed", "2026-04-01 motion submitted"]
+  ran_out = "Line 1: motion excludes nothing after 2026-05-01, its 30th day under advisement."
+  expect warnings_for(motion + ["2026-05-01 motion decided"]) == []
+  expect warnings_for(motion + ["2026-05-02 motion decided"]) == [ran_out]
+  expect warnings_for(motion)[1] == ran_out
+}
+
+test "a long motion may be missing the day it was submitted" {
+  expect warnings_for(["2026-04-01 motion filed", "2026-05-01 motion decided"]) == []
+  expect warnings_for(["2026-04-01 motion filed", "2026-05-02 motion decided"]) == [
+    "Line 1: motion has no \"motion submitted\" line. If it was under advisement for over 30 days, too much is excluded.",
+  ]
+  expect warnings_for(["2026-04-01 competency exam ordered", "2026-05-02 competency decided"]) == []
+}
+
+test "a continuance that has no effect says why" {
+  expect warnings_for(["2026-04-01 continuance through 2026-04-30 without findings"])
+    == ["Line 1: this continuance has no findings, so it excludes nothing."]
+  expect warnings_for(["2026-05-19 continuance through 2026-06-30 with findings: too late"])
+    == ["Line 1: this period begins after the deadline, and doesn't move it."]
+}
+
+test "a deadline on a Saturday or a Sunday is pointed out" {
+  expect warnings_for([], 67) == []
+  expect warnings_for([], each(68, 69))
+    == ["The deadline is on a weekend, and hasn't been moved. See Fed. R. Crim. P. 45(a)."]
+}
