@@ -7,6 +7,7 @@ import cli
 import io
 import system
 import time { Date }
+import user
 import zone
 import ./calendar { Day }
 import ./docket { Docket }
@@ -56,7 +57,7 @@ fn count(text: Str, as_of: Day, limit: ledger.Limit) -> TrialClock {
 }
 
 fn show(clock: TrialClock) {
-  io.with_stdout(add => add(report.summary(clock))) catch e {
+  user.any_pager(add => report.write(clock, add)) catch e {
     fail Failure { exit: :output_lost, message: "the report is incomplete: {e}" }
   }
 }

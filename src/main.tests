@@ -1,5 +1,6 @@
 // These tests run the real main on a simulated machine.
-import server/scenarios { CommandResult, move_clock, run_command, write_file }
+import exec { Script }
+import server/scenarios { CommandResult, move_clock, run_command, start_command, write_file }
 
 const doe: [u8] = embed "../examples/doe.txt"
 const doe_report: [u8] = embed "../test/doe.out"
@@ -66,5 +67,39 @@ test "a bad command line, file or time zone exits with 2" with scenarios {
     expect run_command("docket --limit 0") == refusal(2, "--limit must be at least 1 (see --help)")
     expect run_command("docket --as-of 2026-02-30").exit_code == 2
     expect run_command("docket").exit_code == 2
+  })
+}
+
+test "on a terminal, the whole report goes to the user's pager" with scenarios {
+  with_docket(doe, ["PAGER=more"], () => {
+    Exec.register("sh", Script { steps: [:read_to_end] })
+    expect run_command("docket --as-of 2026-09-01", has_terminal: true).exit_code == 0
+    expect Exec.calls.size == 1 and Exec.calls[0][2].ends_with("exec more")
+    expect Exec.stdin_of(0) == doe_report.utf8_lossy()
+  })
+}
+
+test "a pager that fails is reported" with scenarios {
+  with_docket(doe, ["PAGER=more"], () => {
+    Exec.register("sh", Script { code: 127 })
+    expect run_command("docket --as-of 2026-09-01", has_terminal: true).exit_code == 3
+  })
+}
+
+test "a reader that goes away ends the command quietly" with scenarios {
+  with_docket(doe, [], () => {
+    process = start_command("docket --as-of 2026-09-01")
+    process.close_output()
+    expect process.wait_for_exit(1m) == 141
+  })
+}
+
+test "a ledger of several pieces has every day once" with scenarios {
+  with_docket(started, [], () => {
+    rows = run_command("docket --as-of 2026-03-09 --limit 2001").stdout
+      .lines()
+      .filter(line => line.contains("  day "))
+      .map(line => line.words().get(3)?.to_int())
+    expect rows.size == 2001 and every at, number in rows { number == at + 1 }
   })
 }

@@ -1,11 +1,18 @@
 // The text that the lawyer reads: the deadline first, and then how it was reached.
 import ./calendar { iso }
+import ./ledger { Row }
 import ./periods { Period }
 import ./statute { Exclusion }
 import ./trial_clock { Deadline, TrialClock }
 import ./warnings
 
-pub fn summary(clock: TrialClock) -> Text {
+// The ledger is passed on in pieces, so that a pager can show the top of a long one at once.
+pub fn write<E>(clock: TrialClock, add: fn([u8]) fails E) {
+  add("{summary(clock)}\nLedger\n")
+  for rows in clock.rows.chunks(1000) { add(rows.map(row => ledger_line(clock, row)).join("")) }
+}
+
+fn summary(clock: TrialClock) -> Text {
   sections = [
     overview(clock),
     section("Warnings", warnings.list(clock)),
@@ -87,4 +94,25 @@ fn merged_list(clock: TrialClock) -> Text {
 // The days of a period that are after the start and before the deadline.
 fn days_in_count(clock: TrialClock, period: Period) -> Int {
   max(min(period.last, clock.deadline.day) - max(period.first - 1, clock.start), 0)
+}
+
+fn ledger_line(clock: TrialClock, row: Row) -> Text {
+  var line = "  {iso(row.day)} {calendar.weekday_name(row.day).first_bytes(3)}  "
+  if row.is_excluded {
+    grounds = clock.exclusions.filter(one => one.period.first <= row.day <= one.period.last)
+    line += "excluded: {grounds.map(one => label(one)).join("; ")}"
+  } else {
+    line += "day {row.counted}"
+  }
+
+  if row.day == clock.docket.as_of { line += "  <- as of this day" }
+  if row.day == clock.deadline.day {
+    line += if clock.deadline.is_provisional {
+      "  <- PROVISIONAL deadline"
+    } else {
+      "  <- deadline"
+    }
+  }
+
+  line + "\n"
 }
