@@ -17,11 +17,17 @@ import ./report
 import ./statute
 import ./trial_clock { TrialClock }
 
+// Nothing reaches the clipboard but the deadline that was worked out, marked if it's provisional.
+claim before user.any_copy(text) {
+  any count(_, _, _) returned clock { text == report.for_filing(clock.deadline) }
+}
+
 // Counts the days toward a speedy trial deadline, from a text file of dated docket events.
 data Options {
   docket: cli.File,
   as_of: Date?,                                 // count as of this day, YYYY-MM-DD, and not today
   limit: ledger.Limit = statute.days_to_trial,  // the days that the statute allows
+  no_copy: Bool,                                // leave the clipboard alone
 }
 
 Options is cli.Cli {
@@ -62,13 +68,29 @@ fn show(clock: TrialClock) {
   }
 }
 
+// Returns what to tell the user.
+fn copy_deadline(clock: TrialClock) -> Text {
+  text = report.for_filing(clock.deadline)
+  if user.any_copy(text) { return "copied to the clipboard: {text}" }
+  "couldn't reach the clipboard, so the deadline was NOT copied: {text}"
+}
+
 fn run(options: Options) {
+  claim if options.no_copy { user.any_copy never called }
+
   text = io.read_text(options.docket.path()) catch e {
     fail Failure { exit: :cannot_start, message: "{e}" }
   }
 
   as_of = if options.as_of is some(date) { date.day_number() } else { today() }
-  show(count(text, as_of, options.limit))
+  clock = count(text, as_of, options.limit)
+  if options.no_copy { return show(clock) }
+
+  // The copy comes first, so that it can be pasted while the pager is open. The word on it comes
+  // last, so that the pager doesn't scroll it away.
+  outcome = copy_deadline(clock)
+  show(clock)
+  io.print_error("speedy-trial: {outcome}")
 }
 
 fn main() -> u8 {

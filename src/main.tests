@@ -10,13 +10,17 @@ fn with_docket(docket: [u8], settings: [Str] = [], scene: fn()) {
   scenarios.run(main, autostart: false, settings: settings, files: [("docket", docket)], scene)
 }
 
+fn run_without_copy(arguments: Str, has_terminal: Bool = false) -> CommandResult {
+  run_command("{arguments} --no-copy", has_terminal: has_terminal)
+}
+
 fn refusal(exit_code: Int, message: Str) -> CommandResult {
   CommandResult { exit_code, stderr: "speedy-trial: {message}\n" }
 }
 
 test "the example docket's whole report" with scenarios {
   with_docket(doe, [], () => {
-    expect run_command("docket --as-of 2026-09-01")
+    expect run_without_copy("docket --as-of 2026-09-01")
       == CommandResult { stdout: doe_report.utf8_lossy() }
   })
 }
@@ -73,7 +77,7 @@ test "a bad command line, file or time zone exits with 2" with scenarios {
 test "on a terminal, the whole report goes to the user's pager" with scenarios {
   with_docket(doe, ["PAGER=more"], () => {
     Exec.register("sh", Script { steps: [:read_to_end] })
-    expect run_command("docket --as-of 2026-09-01", has_terminal: true).exit_code == 0
+    expect run_without_copy("docket --as-of 2026-09-01", has_terminal: true).exit_code == 0
     expect Exec.calls.size == 1 and Exec.calls[0][2].ends_with("exec more")
     expect Exec.stdin_of(0) == doe_report.utf8_lossy()
   })
@@ -82,7 +86,7 @@ test "on a terminal, the whole report goes to the user's pager" with scenarios {
 test "a pager that fails is reported" with scenarios {
   with_docket(doe, ["PAGER=more"], () => {
     Exec.register("sh", Script { code: 127 })
-    expect run_command("docket --as-of 2026-09-01", has_terminal: true).exit_code == 3
+    expect run_without_copy("docket --as-of 2026-09-01", has_terminal: true).exit_code == 3
   })
 }
 
@@ -101,5 +105,38 @@ test "a ledger of several pieces has every day once" with scenarios {
       .filter(line => line.contains("  day "))
       .map(line => line.words().get(3)?.to_int())
     expect rows.size == 2001 and every at, number in rows { number == at + 1 }
+  })
+}
+
+test "the deadline is copied, with its mark if it's provisional" with scenarios {
+  (ruling, expected) = each(
+    ("", "September 23, 2026 (provisional)"),
+    ("2026-08-31 motion decided: dismiss count 2", "September 22, 2026"),
+  )
+
+  with_docket(concat([doe, ruling]), ["DISPLAY=:0"], () => {
+    Exec.only_scripts = true
+    Exec.register("xclip", Script { steps: [:read_to_end] })
+    outcome = run_command("docket --as-of 2026-09-01")
+    expect outcome.exit_code == 0
+    expect outcome.stderr == "speedy-trial: copied to the clipboard: {expected}\n"
+    expect Exec.stdin_of(0) == expected
+  })
+}
+
+test "without a clipboard, the report is whole and the user is told" with scenarios {
+  with_docket(doe, [], () => {
+    expect run_command("docket --as-of 2026-09-01") == CommandResult {
+      stdout: doe_report.utf8_lossy(),
+      stderr: "speedy-trial: couldn't reach the clipboard, so the deadline was NOT copied: September 23, 2026 (provisional)\n",
+    }
+  })
+}
+
+test "the clipboard is left alone after a mistake, or on request" with scenarios {
+  with_docket(doe, ["DISPLAY=:0"], () => {
+    expect run_command("docket --as-of 2026-08-01").exit_code == 1
+    expect run_command("docket --as-of 2026-09-01 --no-copy").exit_code == 0
+    expect Exec.calls == []
   })
 }

@@ -12,6 +12,19 @@ pub fn write<E>(clock: TrialClock, add: fn([u8]) fails E) {
   for rows in clock.rows.chunks(1000) { add(rows.map(row => ledger_line(clock, row)).join("")) }
 }
 
+// What goes on the clipboard. The mark goes with the date, since a filing has none of the report.
+pub fn for_filing(deadline: Deadline) -> Text {
+  claim result.starts_with(calendar.in_words(deadline.day))
+  claim if deadline.is_provisional {
+    result.ends_with(" (provisional)")
+  } else {
+    result == calendar.in_words(deadline.day)
+  }
+
+  date = calendar.in_words(deadline.day)
+  if deadline.is_provisional { "{date} (provisional)" } else { date }
+}
+
 fn summary(clock: TrialClock) -> Text {
   sections = [
     overview(clock),

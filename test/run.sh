@@ -1,0 +1,40 @@
+#!/bin/sh
+# Tries the built program, $PROGRAM, with real child processes and a very large docket.
+set -eu
+
+fail() { echo "$1"; exit 1; }
+
+cat > docket <<'END'
+2026-03-02 indictment
+2026-03-09 arraignment
+2026-04-01 motion filed: suppress
+END
+
+# Each of Linux's clipboard programs is allowed to run, and gets the marked date.
+for copier in wl-copy xclip xsel; do
+  mkdir "$copier"
+  printf '#!/bin/sh\n/bin/cat > "%s/copied"\n' "$PWD/$copier" > "$copier/$copier"
+  chmod +x "$copier/$copier"
+  DISPLAY=:0 WAYLAND_DISPLAY=wayland-0 PATH="$PWD/$copier" "$PROGRAM" docket --as-of 2026-06-01 > out
+  [ "$(cat "$copier/copied")" = 'July 19, 2026 (provisional)' ] || fail "$copier got the wrong text"
+done
+
+if grep -qi final out; then fail 'a provisional deadline was called final'; fi
+
+code=0
+"$PROGRAM" docket --no-copy > /dev/full 2> err || code=$?
+[ "$code" = 3 ] || fail "lost output exited with $code"
+
+# 10,000 motions over 90 years, newest first. Each year's lie within January 1 to 28.
+awk 'BEGIN {
+  for (n = 10000; n > 0; n--) {
+    printf "%d-01-%02d motion decided: %d\n", 1930 + n % 90, 28, n
+    printf "%d-01-%02d motion filed: %d\n", 1930 + n % 90, 1 + int(n / 90) % 28, n
+  }
+  print "1929-12-31 indictment\n1929-12-31 arraignment"
+}' > large
+
+# Those years have 32,872 days, of which 90 * 28 are excluded.
+"$PROGRAM" large --no-copy --as-of 2020-01-01 --limit 30352 > out
+[ "$(head -n 1 out)" = 'Final deadline on this docket: Tuesday, December 31, 2019' ] || fail "$(head -n 1 out)"
+[ "$(grep -c '  excluded: ' out)" = 2520 ] || fail 'the large ledger has the wrong excluded days'
