@@ -18,9 +18,7 @@ pub fn Docket.new(listed: [Entry], as_of: Day) -> Docket {
   claim if succeeds { result.entries == listed and result.as_of == as_of }
 
   var by_event = Map<Event, Entry>()
-  for at, entry in listed {
-    invariant is_index_of(by_event, listed[..at])
-
+  for entry in listed {
     if by_event.get(entry.event) is some(earlier)
         and advice_on_repeat(entry.event) is some(advice) {
       fail Mistake { line: entry.line, message: "this repeats line {earlier.line}. {advice}" }

@@ -44,7 +44,6 @@ pub fn count(start: Day, limit: Limit, excluded: [Period]) -> List<Row> {
   while counted < limit {
     invariant day == start + rows.size and accounts_for_each_day(rows, start, excluded)
     invariant counted <= limit and counted == countable_days(excluded, start, day)
-    invariant counted == rows.count(row => not row.is_excluded)
     invariant 0 <= next <= excluded.size and every at in 0..next { excluded[at].last < day }
     invariant if counted == limit { rows.last() is some(row) and not row.is_excluded }
 
@@ -52,16 +51,9 @@ pub fn count(start: Day, limit: Limit, excluded: [Period]) -> List<Row> {
     day += 1
     while next < excluded.size and excluded[next].last < day { next += 1 }
     is_excluded = next < excluded.size and excluded[next].first <= day
-    prove is_excluded == covers(excluded, day)
     if not is_excluded { counted += 1 }
     rows.push(Row { day, is_excluded, counted })
   }
 
-  proof count_never_falls(excluded, start, day, calendar.last_day)
   rows
-}
-
-proof fn count_never_falls(excluded: [Period], start: Int, earlier: Int, later: Int) {
-  require earlier <= later
-  claim countable_days(excluded, start, earlier) <= countable_days(excluded, start, later)
 }

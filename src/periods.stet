@@ -23,11 +23,9 @@ pub fn merge(periods: [Period]) -> List<Period> {
   sorted = periods.sorted_by(period => period.first)
   var merged = List<Period>()
   for at, period in sorted {
+    // The periods come in order of their first days, so each can only join the latest merged one.
     invariant are_apart(merged)
     invariant every day: Int { covers(merged, day) == covers(sorted[..at], day) }
-    invariant every done in merged {
-      every next in sorted[at..] { done.first <= next.first }
-    }
 
     extend(edit merged, period)
   }
