@@ -15,3 +15,12 @@
 5. While any excludable period is open, the deadline is marked provisional, on the screen and on the clipboard, and is never presented as final.
 6. A continuance without the judge's findings never costs my client a day.
 7. A line that can't be understood is never skipped: I get its number and no deadline.
+
+## Other rules that a user would notice
+- An event that's dated after today, or after `--as-of`, is refused, so that an expected ruling or a mistyped year can't close a period. A continuance may run past that day.
+- A continuance can't begin before the day of its order.
+- A docket has one indictment or information. A superseding one doesn't restart the clock, and a second such line is refused. Retrials, and the limit on transport time in § 3161(h)(1)(F), aren't modeled.
+- An undecided motion keeps the deadline provisional even after its 30 days under advisement have run, or if it was filed after the deadline.
+- A motion with no `motion submitted` line is excluded for as long as it's pending, with a warning once that's over 30 days.
+- A continuance without findings, a period that begins after the deadline, and a deadline on a weekend each get a warning. Holidays aren't known.
+- A docket that has a control character other than a tab is refused, even in a comment. So is one whose clock hasn't started, or whose deadline is after the year 9999.

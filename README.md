@@ -1,3 +1,51 @@
 # Speedy trial clock
 
-Counts the days toward a trial deadline from a docket's events.
+Works out the last day on which a defendant can be brought to trial under the federal Speedy Trial Act, 18 U.S.C. § 3161, from a text file of docket events. It shows the deadline, any warnings and a day-by-day ledger in your pager, and copies the deadline to the clipboard. It does the arithmetic: whether a delay is reasonable, or findings are enough, is for you to judge. NOTES.md lists where it had to choose a reading of the law.
+
+## Running it
+    stet build -o tmp/speedy-trial
+    tmp/speedy-trial examples/doe.txt --as-of 2026-09-01
+
+The report begins:
+
+    PROVISIONAL deadline: Wednesday, September 23, 2026
+    The clock started on 2026-03-09. To the deadline: 70 days counted, 128 excluded.
+    As of 2026-09-01: 48 days counted, 22 left.
+
+and the clipboard gets `September 23, 2026 (provisional)`. Once nothing is open, it gets just the date.
+
+| Option | |
+|-|-|
+| `--as-of DATE` | Count as of this day, and not today |
+| `--limit DAYS` | Use another limit than 70 days |
+| `--no-copy` | Leave the clipboard alone |
+
+The pager is `less`, or what `PAGER` names. On Linux, copying needs `wl-copy`, `xclip` or `xsel`. The exit code is 1 for a docket that can't be counted, 2 for a bad option, file or time zone, and 3 if the report couldn't be shown. If only the copy fails, the command says so and exits with 0.
+
+## The docket
+Each line is a date, as YYYY-MM-DD, and an event, as in `2026-03-20 motion filed: suppress`. The lines can be in any order, and those that begin with `#` are comments. [examples/doe.txt](examples/doe.txt) is a whole docket.
+
+| Event | What it does |
+|-|-|
+| `indictment` or `information` | The clock starts on this day or at the first appearance, whichever is later. The next day is day 1 |
+| `first appearance` | |
+| `arraignment` | Is an appearance, and its own day is excluded |
+| `motion filed: NAME`, `motion decided: NAME` | Excludes those days and the days between. A withdrawn motion is `decided` too |
+| `motion submitted: NAME` | The motion is under advisement, and excludes at most 30 more days |
+| `competency exam ordered: NAME`, `competency decided: NAME` | Excludes those days and the days between |
+| `codefendant delay began: NAME`, `codefendant delay ended: NAME` | The same. A severance ends the delay |
+| `continuance through DATE with findings: TEXT` | Excludes the line's day through DATE. If it begins later, write `continuance from DATE through DATE …` |
+| `continuance through DATE without findings` | Excludes nothing |
+
+NAME ties a matter's lines together, so spell it the same on each, and give each motion, exam or delay its own. One of each kind can go without a name.
+
+A motion, exam or delay that hasn't ended is **open**. It's excluded through today, or its 30th day under advisement if that's earlier, and the deadline is provisional.
+
+## What's proved
+For every docket that's accepted, given its events as they were read and the day the clock started:
+- The merged periods never overlap, and cover exactly the days that some event excludes.
+- Each day after the start, through the deadline, is in the count once, as counted or as excluded. The counted days total exactly the limit, and the deadline is the last of them.
+- A continuance without findings excludes nothing.
+- The deadline is provisional exactly when something is open. Its headline then begins with `PROVISIONAL`, and whatever is copied ends with `(provisional)`.
+
+**Only tested:** reading the file, which dockets are accepted, finding the start and today's date, writing out dates, the warnings, the printed report, and reaching the pager and the clipboard (with stand-ins for both). Reports on generated dockets are compared with a separate, slow count.
