@@ -8,28 +8,75 @@ pub type Docket {
   by_event: Map<Event, Entry>,
 }
   claim is_index_of(@by_event, @entries)
+  claim every at in 0..@entries.size { not is_at_fault(@entries, at, @as_of) }
 
 spec fn is_index_of(by_event: Map<Event, Entry>, listed: [Entry]) -> Bool {
   (every entry in listed { by_event.has(entry.event) })
     and every event, entry in by_event { entry.event == event and listed.has(entry) }
 }
 
+// Whether the entry at this position is a reason to refuse the docket.
+spec fn is_at_fault(listed: [Entry], at: Int, as_of: Int) -> Bool {
+  listed.get(at) is some(entry)
+    and (entry.day > as_of or is_repeat(listed, at) or is_out_of_turn(listed, entry))
+}
+
+// Only appearances and continuances can be on the docket twice.
+spec fn is_repeat(listed: [Entry], at: Int) -> Bool {
+  listed.get(at) is some(entry)
+    and entry.event is not :appearance | :arraignment | :continuance(_)
+    and any earlier in 0..at { listed[earlier].event == entry.event }
+}
+
+// A matter can't be submitted or end without beginning, or before it began or was submitted.
+spec fn is_out_of_turn(listed: [Entry], entry: Entry) -> Bool {
+  entry.event is :submitted(subject) | :ended(subject)
+    and ((every other in listed { other.event != :began(subject) }) or any other in listed {
+      (other.event == :began(subject) or other.event == :submitted(subject))
+        and other.day > entry.day
+    })
+}
+
 pub fn Docket.new(listed: [Entry], as_of: Day) -> Docket {
+  // A docket is refused exactly when an entry is at fault, and by the line of such an entry.
+  claim fails == any at in 0..listed.size { is_at_fault(listed, at, as_of) }
+  claim if fails Mistake(mistake) {
+    any at, entry in listed {
+      is_at_fault(listed, at, as_of) and mistake.line == entry.line
+    }
+  }
+
   claim if succeeds { result.entries == listed and result.as_of == as_of }
 
   var by_event = Map<Event, Entry>()
-  for entry in listed {
+  for at, entry in listed {
+    invariant is_index_of(by_event, listed[..at])
+    invariant every done in 0..at { not is_repeat(listed, done) }
+
     if by_event.get(entry.event) is some(earlier)
         and advice_on_repeat(entry.event) is some(advice) {
+      prove is_repeat(listed, at)
+      prove is_at_fault(listed, at, as_of)
       fail Mistake { line: entry.line, message: "this repeats line {earlier.line}. {advice}" }
     }
 
     by_event[entry.event] = entry
   }
 
-  docket = Docket { entries: listed, as_of, by_event }
-  for entry in listed { docket.check_date(entry) }
-  docket
+  prove every event, entry in by_event {
+    every other in listed {
+      if other.event == event and event is :began(_) | :submitted(_) { other == entry }
+    }
+  }
+
+  for at, entry in listed {
+    invariant every done in 0..at { not is_at_fault(listed, done, as_of) }
+
+    prove is_at_fault(listed, at, as_of) == (entry.day > as_of or is_out_of_turn(listed, entry))
+    check_date(entry, as_of, by_event)
+  }
+
+  Docket { entries: listed, as_of, by_event }
 }
 
 // Returns the day of an event that can only happen once, or none if it hasn't happened.
@@ -50,27 +97,29 @@ table advice_on_repeat(event: Event) -> Str? {
   :appearance or :arraignment or :continuance(_) => none
 }
 
-fn Docket.check_date(self, entry: Entry) {
+fn check_date(entry: Entry, as_of: Day, by_event: Map<Event, Entry>) {
   // A ruling that's only expected, or a mistyped year, mustn't close a period that's still open.
-  if entry.day > @as_of {
+  if entry.day > as_of {
     fail Mistake {
       line: entry.line,
-      message: "{calendar.iso(entry.day)} is still to come on {calendar.iso(@as_of)}. To count as of a later day, use --as-of",
+      message: "{calendar.iso(entry.day)} is still to come on {calendar.iso(as_of)}. To count as of a later day, use --as-of",
     }
   }
 
-  if entry.event is :submitted(subject) | :ended(subject) { @check_follows(entry, subject) }
+  if entry.event is :submitted(subject) | :ended(subject) {
+    check_follows(entry, subject, by_event)
+  }
 }
 
-fn Docket.check_follows(self, entry: Entry, subject: Subject) {
+fn check_follows(entry: Entry, subject: Subject, by_event: Map<Event, Entry>) {
   line = entry.line
-  if not @by_event.has(:began(subject)) {
+  if not by_event.has(:began(subject)) {
     fail Mistake { line, message: "there's no \"{subject.kind.began}\" line for {subject.label()}" }
   }
 
   steps: [Event; 2] = [:began(subject), :submitted(subject)]
   for step in steps {
-    if @by_event.get(step) is some(earlier) and entry.day < earlier.day {
+    if by_event.get(step) is some(earlier) and entry.day < earlier.day {
       fail Mistake { line, message: "this can't be dated before line {earlier.line}" }
     }
   }

@@ -40,7 +40,11 @@ test "an event that would be ambiguous can't be repeated" {
     .starts_with("2: this repeats line 1")
 }
 
-expect complaint(["2026-04-01 arraignment", "2026-04-02 arraignment"]) == "accepted"
+test "appearances and continuances can be repeated" {
+  event = each("arraignment", "first appearance", "continuance through 2026-05-01 with findings: x")
+  expect complaint(["2026-04-01 {event}", each("2026-04-01 {event}", "2026-04-02 {event}")])
+    == "accepted"
+}
 
 test "an event can't be dated in the future, though a continuance can run into it" {
   expect complaint(["2026-06-01 continuance through 2027-01-01 without findings"]) == "accepted"

@@ -44,6 +44,10 @@ pub spec fn is_unfinished(docket: Docket, entry: Entry) -> Bool {
 }
 
 pub fn exclusion(docket: Docket, entry: Entry) -> Exclusion? {
+  proved require docket.entries.has(entry)
+
+  // No period on an accepted docket ends before it begins.
+  claim never panics
   claim every day: Int {
     excludes(docket, entry, day)
       == (result is some(it) and it.period.first <= day <= it.period.last)

@@ -42,6 +42,18 @@ pub fn TrialClock.new(take docket: Docket, limit: Limit) -> TrialClock {
 
   start = statute.start(docket)
   exclusions = docket.entries.filter_map(entry => statute.exclusion(docket, entry))
+  prove every one in exclusions {
+    any entry in docket.entries { statute.exclusion(docket, entry) == one }
+  }
+
+  prove every entry in docket.entries {
+    if statute.exclusion(docket, entry) is some(one) { exclusions.has(one) }
+  }
+
+  prove every day: Int {
+    is_excluded(docket, day) == any one in exclusions { one.period.first <= day <= one.period.last }
+  }
+
   merged = periods.merge(exclusions.map(exclusion => exclusion.period))
   rows = ledger.count(start, limit, merged)
   deadline = Deadline {
