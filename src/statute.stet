@@ -16,9 +16,30 @@ pub table NotStarted | message: Str {
   no_appearance      | "the docket has no first appearance or arraignment"
 }
 
+pub spec fn is_indicted_by(docket: Docket, day: Int) -> Bool {
+  any entry in docket.entries { entry.event is :indictment and entry.day <= day }
+}
+
+pub spec fn has_appeared_by(docket: Docket, day: Int) -> Bool {
+  any entry in docket.entries {
+    entry.event is :appearance | :arraignment and entry.day <= day
+  }
+}
+
+// This is the first day by which the defendant has both been indicted and appeared: § 3161(c)(1).
+pub spec fn is_start(docket: Docket, day: Int) -> Bool {
+  is_indicted_by(docket, day)
+    and has_appeared_by(docket, day)
+    and not (is_indicted_by(docket, day - 1) and has_appeared_by(docket, day - 1))
+}
+
 // The clock starts with the indictment or the defendant's first appearance, whichever is later. An
 // arraignment is an appearance.
 pub fn start(docket: Docket) -> Day {
+  claim if succeeds { is_start(docket, result) and result <= docket.as_of }
+  claim if fails NotStarted.no_indictment { not is_indicted_by(docket, docket.as_of) }
+  claim if fails NotStarted.no_appearance { not has_appeared_by(docket, docket.as_of) }
+
   indicted = docket.day_of(:indictment) else fail NotStarted.no_indictment
   appearances = docket.entries.filter(entry => entry.event is :appearance | :arraignment)
   first = appearances.min_by(entry => entry.day) else fail NotStarted.no_appearance

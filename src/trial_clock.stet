@@ -16,6 +16,8 @@ pub type TrialClock {
   pub readonly rows: List<Row>,
   pub readonly deadline: Deadline,
 }
+  claim statute.is_start(@docket, @start)
+
   // The merged periods never overlap, and cover just the days that the docket excludes.
   claim periods.are_apart(@merged)
   claim every day: Int { covers(@merged, day) == is_excluded(@docket, day) }
@@ -35,7 +37,20 @@ spec fn is_excluded(docket: Docket, day: Int) -> Bool {
   any entry in docket.entries { excludes(docket, entry, day) }
 }
 
+// How many of the days after `start`, through `last`, no entry excludes.
+spec fn days_run(docket: Docket, start: Int, last: Int) -> Int {
+  decreases last - start
+
+  if last <= start { return 0 }
+  days_run(docket, start, last - 1) + if is_excluded(docket, last) { 0 } else { 1 }
+}
+
 pub fn TrialClock.new(take docket: Docket, limit: Limit) -> TrialClock {
+  // There's a deadline whenever the clock has started and the limit is reached by the year 9999.
+  claim succeeds == any day: Day {
+    statute.is_start(old docket, day) and days_run(old docket, day, calendar.last_day) >= limit
+  }
+
   claim if succeeds {
     identical(result.docket, old docket) and result.limit == limit
   }
@@ -55,6 +70,7 @@ pub fn TrialClock.new(take docket: Docket, limit: Limit) -> TrialClock {
   }
 
   merged = periods.merge(exclusions.map(exclusion => exclusion.period))
+  proof merging_keeps_the_count(docket, merged, start, calendar.last_day)
   rows = ledger.count(start, limit, merged)
   deadline = Deadline {
     day: rows[rows.size - 1].day,
@@ -62,4 +78,13 @@ pub fn TrialClock.new(take docket: Docket, limit: Limit) -> TrialClock {
   }
 
   TrialClock { docket, limit, start, exclusions, merged, rows, deadline }
+}
+
+proof fn merging_keeps_the_count(docket: Docket, merged: [Period], start: Int, last: Int) {
+  require every day: Int { covers(merged, day) == is_excluded(docket, day) }
+  require Int.min_value() <= start and last <= Int.max_value()
+  decreases last - start
+  claim ledger.countable_days(merged, start, last) == days_run(docket, start, last)
+
+  if last > start { merging_keeps_the_count(docket, merged, start, last - 1) }
 }
