@@ -1,6 +1,9 @@
 // The whole count for one case, from its docket to its deadline.
+part proofs/trial_clock
+
 import ./calendar { Day }
 import ./docket { Docket }
+import ./entries { Event }
 import ./ledger { Limit, Row }
 import ./periods { Period, covers }
 import ./statute { Exclusion, excludes, is_unfinished }
@@ -29,6 +32,7 @@ pub type TrialClock {
   // The counted days total the limit, and the deadline is the last of them.
   claim @rows.count(row => not row.is_excluded) == @limit
     and not is_excluded(@docket, @deadline.day)
+  claim days_run(@docket, @start, @deadline.day) == @limit
 
   // The deadline is provisional just when something on the docket began and hasn't ended.
   claim @deadline.is_provisional == any entry in @docket.entries { is_unfinished(@docket, entry) }
@@ -72,6 +76,7 @@ pub fn TrialClock.new(take docket: Docket, limit: Limit) -> TrialClock {
   merged = periods.merge(exclusions.map(exclusion => exclusion.period))
   proof merging_keeps_the_count(docket, merged, start, calendar.last_day)
   rows = ledger.count(start, limit, merged)
+  proof merging_keeps_the_count(docket, merged, start, rows[rows.size - 1].day)
   deadline = Deadline {
     day: rows[rows.size - 1].day,
     is_provisional: exclusions.any(exclusion => exclusion.is_open),
@@ -80,11 +85,26 @@ pub fn TrialClock.new(take docket: Docket, limit: Limit) -> TrialClock {
   TrialClock { docket, limit, start, exclusions, merged, rows, deadline }
 }
 
-proof fn merging_keeps_the_count(docket: Docket, merged: [Period], start: Int, last: Int) {
-  require every day: Int { covers(merged, day) == is_excluded(docket, day) }
-  require Int.min_value() <= start and last <= Int.max_value()
-  decreases last - start
-  claim ledger.countable_days(merged, start, last) == days_run(docket, start, last)
+// Apart from continuances without findings, each event on `other` is on some line of `docket`.
+spec fn has_events_of(docket: Docket, other: Docket) -> Bool {
+  every entry in other.entries {
+    (entry.event is :continuance(order) and order.findings is none)
+      or any twin in docket.entries { twin.day == entry.day and twin.event == entry.event }
+  }
+}
 
-  if last > start { merging_keeps_the_count(docket, merged, start, last - 1) }
+// A continuance without findings never costs the client a day, and nor does the order of the lines.
+pub proof fn same_events_give_the_same_deadline(a: TrialClock, b: TrialClock) {
+  require has_events_of(a.docket, b.docket) and has_events_of(b.docket, a.docket)
+  require a.docket.as_of == b.docket.as_of and a.limit == b.limit
+  claim a.deadline == b.deadline
+
+  prove a.start == b.start
+
+  same_events_exclude_the_same_days(a.docket, b.docket)
+  same_events_exclude_the_same_days(b.docket, a.docket)
+  same_days_run(a.docket, b.docket, a.start, a.deadline.day)
+  days_run_never_falls(b.docket, a.start, a.deadline.day, b.deadline.day - 1)
+  days_run_never_falls(b.docket, a.start, b.deadline.day, a.deadline.day - 1)
+  prove a.deadline.day == b.deadline.day
 }
