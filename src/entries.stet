@@ -12,7 +12,9 @@ pub table Kind | noun: Str           | began: Str                | ended: Str {
 // The lines about one matter are tied together by its kind and name. The name may be empty.
 pub data Subject { kind: Kind, name: Text }
 
-pub data Continuance { period: Period, findings: Text? }
+type Findings = Text where not it.is_blank()
+
+pub data Continuance { period: Period, findings: Findings? }
 
 pub type Event =
   | indictment
@@ -106,9 +108,8 @@ fn continuance(first: Day, last: Day, stance: Str, text: Str) -> Event {
     fail Unreadable { message: "the continuance ends before it begins" }
   }
 
-  findings: Text? = match stance {
-    "with" if text.is_empty() => fail Unreadable { message: "give the findings after a colon" }
-    "with" => text
+  findings: Findings? = match stance {
+    "with" => Findings.of(text) else fail Unreadable { message: "give the findings after a colon" }
     "without" => none
     else => fail Unreadable { message: continuance_forms }
   }

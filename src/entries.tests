@@ -63,6 +63,12 @@ test "a continuance has to say when it ends and whether there are findings" {
     == "1: a continuance can't begin before its order"
 }
 
+test "findings that are only invisible spaces aren't findings" {
+  space = each("\u{a0}", "\u{200b}", "\u{3000} \u{feff}")
+  expect complaint("2026-03-02 continuance through 2026-04-01 with findings: {space}")
+    == "1: give the findings after a colon"
+}
+
 test "an event can't hide behind an odd line break, and a name can't control the terminal" {
   odd = each("\r", "\u{b}", "\u{85}", "\u{2028}", "\u{1b}")
   expect complaint("# note{odd}2026-03-02 motion filed").starts_with("1: there's a control")
