@@ -36,7 +36,30 @@ pub fn Subject.label(self) -> Text {
   if @name.is_empty() { @kind.noun } else { "{@kind.noun} \"{@name}\"" }
 }
 
+spec fn is_blank_or_comment(text: Str) -> Bool { text.is_blank() or text.trim().starts_with("#") }
+
 pub fn parse(docket: Str) -> List<Entry> {
+  // No line is skipped: all but the blank lines and comments have one entry each, in order.
+  claim if succeeds {
+    result.map(entry => entry.line - 1) == range_list(0, docket.lines().size)
+      .filter(at => not is_blank_or_comment(docket.lines()[at]))
+  }
+
+  // Each entry is what its own line says.
+  claim if succeeds {
+    every entry in result {
+      docket.lines().get(entry.line - 1) is some(text) and parse_line(entry.line, text) == entry
+    }
+  }
+
+  // A docket is refused exactly when a line can't be understood, and by the first such line.
+  claim succeeds == every at, text in docket.lines() { parse_line(at + 1, text) succeeds }
+  claim if fails Mistake(mistake) {
+    docket.lines().get(mistake.line - 1) is some(text)
+      and parse_line(mistake.line, text) fails
+      and every at in 0..mistake.line - 1 { parse_line(at + 1, docket.lines()[at]) succeeds }
+  }
+
   var entries = List<Entry>()
   for index, text in docket.lines() {
     line = index + 1
@@ -49,6 +72,9 @@ pub fn parse(docket: Str) -> List<Entry> {
 
 // Returns none for a blank line or a comment.
 fn parse_line(line: Int, text: Str) -> Entry? {
+  claim if succeeds { (result is none) == is_blank_or_comment(text) }
+  claim if succeeds and result is some(entry) { entry.line == line }
+
   // This comes first, since an editor may show a stray CR as a line break, with an event after it.
   if text.chars.any(c => c != '\t' and c.is_unsafe_to_print()) {
     fail Unreadable { message: "there's a control character here. Save the docket as plain text" }
