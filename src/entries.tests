@@ -73,3 +73,47 @@ test "an event can't hide behind an odd line break, and a name can't control the
   odd = each("\r", "\u{b}", "\u{85}", "\u{2028}", "\u{1b}")
   expect complaint("# note{odd}2026-03-02 motion filed").starts_with("1: there's a control")
 }
+
+// One line of each form.
+const forms: [Str; 13] = [
+  "1970-01-03 indictment",
+  "1970-01-03 information",
+  "1970-01-03 first appearance",
+  "1970-01-03 arraignment",
+  "1970-01-03 motion filed: a",
+  "1970-01-03 motion submitted: a",
+  "1970-01-03 motion decided: a",
+  "1970-01-03 competency exam ordered: a",
+  "1970-01-03 competency decided: a",
+  "1970-01-03 codefendant delay began: a",
+  "1970-01-03 codefendant delay ended: a",
+  "1970-01-03 continuance through 1970-01-09 with findings: a",
+  "1970-01-03 continuance from 1970-01-05 through 1970-01-09 without findings",
+]
+
+test "a character that's lost, added or mistyped before the colon gets the line refused" {
+  line = each(forms)
+  expect complaint(line) == "accepted"
+
+  head = line.cut(':').0
+  for at in 0..head.size {
+    expect complaint("{line[..at]}{line[at + 1..]}").starts_with("1: ")
+    for stray in ["q", "/", "é"] {
+      expect complaint("{line[..at]}{stray}{line[at + 1..]}").starts_with("1: ")
+      expect complaint("{line[..at + 1]}{stray}{line[at + 1..]}").starts_with("1: ")
+    }
+  }
+}
+
+test "a word that's lost or added before the colon gets the line refused" {
+  (head, tail) = each(forms).cut(':')
+  words = head.words().list()
+  for at in 0..words.size {
+    lost = words[..at] + words[at + 1..]
+    expect complaint("{lost.join(" ")}:{tail else ""}").starts_with("1: ")
+    for stray in ["not", "#"] {
+      added = words[..at + 1] + [stray] + words[at + 1..]
+      expect complaint("{added.join(" ")}:{tail else ""}").starts_with("1: ")
+    }
+  }
+}
