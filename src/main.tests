@@ -1,6 +1,7 @@
 // These tests run the real main on a simulated machine.
 import exec { Script }
 import server/scenarios { CommandResult, move_clock, run_command, start_command, write_file }
+import ./cases { Case, Offset, date }
 
 const doe: [u8] = embed "../examples/doe.txt"
 const doe_report: [u8] = embed "../test/doe.out"
@@ -138,5 +139,91 @@ test "the clipboard is left alone after a mistake, or on request" with scenarios
     expect run_command("docket --as-of 2026-08-01").exit_code == 1
     expect run_command("docket --as-of 2026-09-01 --no-copy").exit_code == 0
     expect Exec.calls == []
+  })
+}
+
+// Something that can be wrong with a docket. An Offset says by how many days.
+type Fault =
+  | future_event(Offset)
+  | future_ruling(Offset)
+  | repeated_name(entries.Kind, Offset)
+  | second_ruling(entries.Kind)
+  | second_indictment
+  | ruling_before_filing(entries.Kind, Offset)
+  | submitted_before_filing(Offset)
+  | ruling_before_submission(Offset)
+  | misspelled_name(entries.Kind)
+  | wrong_kind
+  | unknown_event
+  | impossible_date
+  | backward_continuance(Offset)
+  | missing_findings
+  | hidden_line
+
+// Returns the lines to add for a fault. All but the last would be fine by themselves.
+fn Fault.lines(self, today: Int) -> List<Text> {
+  now = date(today)
+  match self {
+    :future_event(days) => ["{date(today + 1 + days)} arraignment"]
+    :future_ruling(days) => ["{now} motion filed: x", "{date(today + 1 + days)} motion decided: x"]
+    :repeated_name(kind, days) => [
+      "{now} {kind.began}: x y",
+      "{date(today - days)} {kind.began}:x  y",
+    ]
+    :second_ruling(kind) => ["{now} {kind.began}", "{now} {kind.ended}", "{now} {kind.ended}"]
+    :second_indictment => ["{now} information"]
+    :ruling_before_filing(kind, days) => [
+      "{now} {kind.began}: x",
+      "{date(today - 1 - days)} {kind.ended}: x",
+    ]
+    :submitted_before_filing(days) => [
+      "{now} motion filed: x",
+      "{date(today - 1 - days)} motion submitted: x",
+    ]
+    :ruling_before_submission(days) => [
+      "{date(today - 1 - days)} motion filed: x",
+      "{now} motion submitted: x",
+      "{date(today - 1)} motion decided: x",
+    ]
+    :misspelled_name(kind) => ["{now} {kind.began}: x", "{now} {kind.ended}: X"]
+    :wrong_kind => ["{now} competency exam ordered: x", "{now} motion decided: x"]
+    :unknown_event => ["{now} motion withdrawn: x"]
+    :impossible_date => ["2027-02-29 arraignment"]
+    :backward_continuance(days) => [
+      "{now} continuance through {date(today - 1 - days)} with findings: x",
+    ]
+    :missing_findings => ["{now} continuance through {now} with findings"]
+    :hidden_line => ["# a note\r{now} motion filed: x"]
+  }
+}
+
+test "one fault anywhere in a docket gives its line, and no deadline" (
+  case: Case,
+  fault: Fault,
+  gaps: [Offset; 3],
+  has_cr_lf: Bool,
+) with scenarios {
+  today = case.latest()
+  var lines: List<Text> = ["# United States v. Doe", ""] + case.lines()
+
+  // The new lines are scattered in order, and a second indictment comes after the first.
+  var number = if fault is :second_indictment { 3 } else { 0 }
+  for at, line in fault.lines(today) {
+    number += 1 + gaps[at] % (lines.size - number + 1)
+    lines.insert(number - 1, line)
+  }
+
+  ending = if has_cr_lf { "\r\n" } else { "\n" }
+  with_docket(lines.join(ending), ["DISPLAY=:0"], () => {
+    Exec.only_scripts = true
+    Exec.register("xclip", Script { steps: [:read_to_end] })
+    outcome = run_command("docket --as-of {date(today)}")
+    expect outcome.stderr.starts_with("speedy-trial: line {number}: ")
+    expect outcome.exit_code == 1 and outcome.stdout == "" and Exec.calls == []
+
+    // It's just that line that was wrong.
+    lines.remove(number - 1)
+    write_file("docket", lines.join(ending))
+    expect run_command("docket --as-of {date(today)}").exit_code == 0
   })
 }

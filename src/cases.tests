@@ -1,0 +1,98 @@
+// Valid dockets to generate, and a slow count that shares no code with the real one. Days here are
+// offsets from January 1, 2028, so most cases cross a leap day.
+import time { Date }
+
+pub type Offset = Int where 0 <= it <= 60
+pub type SmallLimit = Int where 1 <= it <= 90
+
+// A `length` of none means that the docket doesn't end it.
+pub type Item =
+  | motion(filed: Offset, briefing: Offset?, length: Offset?)
+  | exam(ordered: Offset, length: Offset?)
+  | delay(began: Offset, length: Offset?)
+  | continuance(ordered: Offset, wait: Offset, length: Offset, has_findings: Bool)
+
+pub data Case { indicted: Offset, appeared: Offset, arraigned: Offset, items: List<Item> }
+
+pub fn date(offset: Int) -> Date {
+  Date { year: 2028, month: 1, day: 1 }.plus_days(offset) else panic("offsets are small")
+}
+
+pub fn Case.events(self) -> List<(Int, Text)> {
+  var events = List<(Int, Text)>()
+  events.push((@indicted, "indictment"))
+  events.push((@appeared, "first appearance"))
+  events.push((@arraigned, "arraignment"))
+  for name, item in @items {
+    match item {
+      :motion(filed, briefing, length) => {
+        events.push((filed, "motion filed: {name}"))
+        if briefing is some(n) { events.push((filed + n, "motion submitted: {name}")) }
+        if length is some(n) {
+          events.push((filed + (briefing else 0) + n, "motion decided: {name}"))
+        }
+      }
+      :exam(ordered, length) => {
+        events.push((ordered, "competency exam ordered: {name}"))
+        if length is some(n) { events.push((ordered + n, "competency decided: {name}")) }
+      }
+      :delay(began, length) => {
+        events.push((began, "codefendant delay began: {name}"))
+        if length is some(n) { events.push((began + n, "codefendant delay ended: {name}")) }
+      }
+      :continuance(ordered, wait, length, has_findings) => {
+        findings = if has_findings { "with findings: x" } else { "without findings" }
+        events.push(
+          (
+            ordered,
+            "continuance from {date(ordered + wait)} through {date(ordered + wait + length)} {findings}",
+          )
+        )
+      }
+    }
+  }
+
+  events
+}
+
+// The day of the latest event.
+pub fn Case.latest(self) -> Int {
+  @events().map(event => event.0).max() else panic("there's an indictment")
+}
+
+pub fn Case.lines(self) -> List<Text> { @events().map(((day, event)) => "{date(day)} {event}") }
+
+pub fn Item.is_open(self) -> Bool {
+  self is :motion(_, _, none) | :exam(_, none) | :delay(_, none)
+}
+
+fn Item.stops_clock(self, day: Int, today: Int) -> Bool {
+  if @is_open() and day > today { return false }
+  match self {
+    :motion(filed, none, length) | :exam(filed, length) | :delay(filed, length) =>
+      day >= filed and (length is none or (length is some(n) and day <= filed + n))
+    :motion(filed, some(briefing), length) =>
+      filed <= day <= filed + briefing + min(length else 30, 30)
+    :continuance(ordered, wait, length, has_findings) =>
+      has_findings and 0 <= day - ordered - wait <= length
+  }
+}
+
+// Each line of the ledger, as its date and either its count or "x".
+pub fn Case.expected_ledger(self, limit: Int, today: Int) -> List<Text> {
+  var lines = List<Text>(), day = max(@indicted, min(@appeared, @arraigned)) + 1, counted = 0
+  while counted < limit {
+    is_stopped = day == @arraigned or @items.any(item => item.stops_clock(day, today))
+    if not is_stopped { counted += 1 }
+    lines.push(if is_stopped { "{date(day)} x" } else { "{date(day)} {counted}" })
+    day += 1
+  }
+
+  lines
+}
+
+pub fn Case.expected_deadline(self, limit: Int, today: Int) -> Text {
+  ledger = @expected_ledger(limit, today)
+  last = Date.parse(ledger[ledger.size - 1].first_bytes(10)) else panic("it's a date")
+  "{time.month_names[last.month - 1]} {last.day}, {last.year}"
+}
