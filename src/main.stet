@@ -17,9 +17,30 @@ import ./report
 import ./statute
 import ./trial_clock { TrialClock }
 
-// Nothing reaches the clipboard but the deadline that was worked out, marked if it's provisional.
+// Nothing reaches the clipboard but the deadline that was asked for, marked if it's provisional.
 claim before user.any_copy(text) {
-  any count(_, _, _) returned clock { text == report.for_filing(clock.deadline) }
+  any count(_, _, _) returned clock {
+    was_asked_for(clock) and text == report.for_filing(clock.deadline)
+  }
+}
+
+claim never uses programs except [user.any_copy, show]
+
+// This is the count of the file that the command line names, with its limit and its as-of day.
+spec fn was_asked_for(clock: TrialClock) -> Bool {
+  any cli.read<Options>(_, _, _, _, _) returned options {
+    clock.limit == options.limit
+      and (if options.as_of is some(date) {
+        clock.docket.as_of == date.day_number()
+      } else {
+        any today() returned day { clock.docket.as_of == day }
+      })
+      and any io.read_text(path, _) returned text {
+        path == options.docket.path()
+          and entries.parse(text) returns listed
+          and clock.docket.entries == listed
+      }
+  }
 }
 
 // Counts the days toward a speedy trial deadline, from a text file of dated docket events.
@@ -51,6 +72,13 @@ fn today() -> Day {
 }
 
 fn count(text: Str, as_of: Day, limit: ledger.Limit) -> TrialClock {
+  claim if succeeds {
+    entries.parse(text) returns listed
+      and result.docket.entries == listed
+      and result.docket.as_of == as_of
+      and result.limit == limit
+  }
+
   TrialClock(Docket(entries.parse(text), as_of), limit) catch e {
     message: Text = match e {
       entries.Mistake(mistake) => "line {mistake.line}: {mistake.message}"
@@ -77,6 +105,7 @@ fn copy_deadline(clock: TrialClock) -> Text {
 
 fn run(options: Options) {
   claim if options.no_copy { user.any_copy never called }
+  claim if succeeds and not options.no_copy { user.any_copy called }
 
   text = io.read_text(options.docket.path()) catch e {
     fail Failure { exit: :cannot_start, message: "{e}" }

@@ -1,7 +1,7 @@
 // These tests run the real main on a simulated machine.
 import exec { Script }
 import server/scenarios { CommandResult, move_clock, run_command, start_command, write_file }
-import ./cases { Case, Offset, date }
+import ./cases { Case, Offset, SmallLimit, date }
 
 const doe: [u8] = embed "../examples/doe.txt"
 const doe_report: [u8] = embed "../test/doe.out"
@@ -122,6 +122,27 @@ test "the deadline is copied, with its mark if it's provisional" with scenarios 
     expect outcome.exit_code == 0
     expect outcome.stderr == "speedy-trial: copied to the clipboard: {expected}\n"
     expect Exec.stdin_of(0) == expected
+  })
+}
+
+test "what's copied and shown is the slow count for that file, day and limit" (
+  case: Case,
+  limit: SmallLimit,
+  quiet_days: Offset,
+) with scenarios {
+  today = case.latest() + quiet_days
+  written = case.expected_deadline(limit, today)
+  is_open = case.items.any(item => item.is_open())
+  with_docket(case.lines().join("\n"), ["DISPLAY=:0"], () => {
+    Exec.only_scripts = true
+    Exec.register("xclip", Script { steps: [:read_to_end] })
+    outcome = run_command("docket --as-of {date(today)} --limit {limit}")
+    expect outcome.exit_code == 0 and Exec.calls.size == 1
+    expect Exec.stdin_of(0) == if is_open { "{written} (provisional)" } else { written }
+
+    headline = outcome.stdout.lines()[0]
+    expect headline.starts_with(if is_open { "PROVISIONAL" } else { "Final" })
+    expect headline.ends_with(written)
   })
 }
 
