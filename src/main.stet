@@ -24,7 +24,10 @@ claim before user.any_copy(text) {
   }
 }
 
-claim never uses programs except [user.any_copy, show]
+// The same goes for the report. Apart from it, only --help prints to standard output.
+claim before report.write(clock, _) { was_asked_for(clock) }
+claim never uses programs except [user.any_copy, user.any_pager]
+claim never uses Stdout except [user.any_pager, cli.read, cli.report]
 
 // This is the count of the file that the command line names, with its limit and its as-of day.
 spec fn was_asked_for(clock: TrialClock) -> Bool {
@@ -106,6 +109,8 @@ fn copy_deadline(clock: TrialClock) -> Text {
 fn run(options: Options) {
   claim if options.no_copy { user.any_copy never called }
   claim if succeeds and not options.no_copy { user.any_copy called }
+  claim if succeeds { user.any_pager returned _ }
+  claim count.calls.size <= 1
 
   text = io.read_text(options.docket.path()) catch e {
     fail Failure { exit: :cannot_start, message: "{e}" }

@@ -8,8 +8,32 @@ import ./warnings
 
 // The ledger is passed on in pieces, so that a pager can show the top of a long one at once.
 pub fn write<E>(clock: TrialClock, add: fn([u8]) fails E) {
-  add("{summary(clock)}\nLedger\n")
-  for rows in clock.rows.chunks(1000) { add(rows.map(row => ledger_line(clock, row)).join("")) }
+  // The report's first line is the deadline, marked if it's provisional.
+  claim before send(piece, _) { send called or piece.starts_with(headline(clock.deadline)) }
+
+  // Its last line is that day's in the ledger, marked in the same way.
+  claim if succeeds {
+    last send(piece, _) returned _ and piece.ends_with(ledger_ending(clock.deadline))
+  }
+
+  send(summary(clock) + "\nLedger\n", add)
+  prove clock.rows.last() is some(row) and row.day == clock.deadline.day
+  for rows in clock.rows.chunks(1000) {
+    invariant if _rest.remaining().last() is some(final) {
+      final.last() is some(row) and row.day == clock.deadline.day
+    } else {
+      last send(piece, _) returned _ and piece.ends_with(ledger_ending(clock.deadline))
+    }
+
+    send(ledger_lines(clock, rows), add)
+  }
+}
+
+// All of the report goes through here, since a claim can't name the calls of `add` itself.
+fn send<E>(piece: Str, add: fn([u8]) fails E) { add(piece) }
+
+spec fn ledger_ending(deadline: Deadline) -> Str {
+  if deadline.is_provisional { "  <- PROVISIONAL deadline\n" } else { "  <- deadline\n" }
 }
 
 // What goes on the clipboard. The mark goes with the date, since a filing has none of the report.
@@ -26,6 +50,8 @@ pub fn for_filing(deadline: Deadline) -> Text {
 }
 
 fn summary(clock: TrialClock) -> Text {
+  claim result.starts_with(headline(clock.deadline))
+
   sections = [
     overview(clock),
     section("Warnings", warnings.list(clock)),
@@ -37,6 +63,7 @@ fn summary(clock: TrialClock) -> Text {
 
 fn headline(deadline: Deadline) -> Text {
   claim result.starts_with(if deadline.is_provisional { "PROVISIONAL" } else { "Final" })
+  claim result.ends_with(calendar.in_words(deadline.day))
 
   date = "{calendar.weekday_name(deadline.day)}, {calendar.in_words(deadline.day)}"
   if deadline.is_provisional {
@@ -109,7 +136,17 @@ fn days_in_count(clock: TrialClock, period: Period) -> Int {
   max(min(period.last, clock.deadline.day) - max(period.first - 1, clock.start), 0)
 }
 
+fn ledger_lines(clock: TrialClock, rows: [Row]) -> Text {
+  claim if rows.last() is some(row) and row.day == clock.deadline.day {
+    result.ends_with(ledger_ending(clock.deadline))
+  }
+
+  rows.map(row => ledger_line(clock, row)).join("")
+}
+
 fn ledger_line(clock: TrialClock, row: Row) -> Text {
+  claim if row.day == clock.deadline.day { result.ends_with(ledger_ending(clock.deadline)) }
+
   var line = "  {iso(row.day)} {calendar.weekday_name(row.day).first_bytes(3)}  "
   if row.is_excluded {
     grounds = clock.exclusions.filter(one => one.period.first <= row.day <= one.period.last)
