@@ -74,6 +74,7 @@ pub fn exclusion(docket: Docket, entry: Entry) -> Exclusion? {
       == (result is some(it) and it.period.first <= day <= it.period.last)
   }
 
+  claim if result is some(it) { it.entry == entry }
   claim is_unfinished(docket, entry) == (result is some(it) and it.is_open)
 
   // A continuance without findings never costs the defendant a day: § 3161(h)(7)(A).

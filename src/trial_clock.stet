@@ -21,6 +21,13 @@ pub type TrialClock {
 }
   claim statute.is_start(@docket, @start)
 
+  // Whatever hasn't ended is among the exclusions, as an open one.
+  claim every entry in @docket.entries {
+    if is_unfinished(@docket, entry) {
+      any one in @exclusions { one.entry == entry and one.is_open }
+    }
+  }
+
   // The merged periods never overlap, and cover just the days that the docket excludes.
   claim periods.are_apart(@merged)
   claim every day: Int { covers(@merged, day) == is_excluded(@docket, day) }

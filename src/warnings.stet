@@ -1,16 +1,29 @@
 // What the lawyer should look at before relying on the deadline.
 import ./calendar { iso }
 import ./entries { Subject }
-import ./statute { Exclusion, advisement_days }
+import ./statute { Exclusion, advisement_days, is_unfinished }
 import ./trial_clock { TrialClock }
 
 // Open periods come first, since they're why a deadline is provisional.
 pub fn list(clock: TrialClock) -> List<Text> {
+  // Each matter that hasn't ended is pointed out, by its line.
+  claim every entry in clock.docket.entries {
+    if is_unfinished(clock.docket, entry) and entry.event is :began(subject) {
+      any warning in result { warning.starts_with(still_open(entry.line, subject)) }
+    }
+  }
+
   var found = List<Text>()
-  for exclusion in clock.exclusions {
+  for at, exclusion in clock.exclusions {
+    invariant every one in clock.exclusions[..at] {
+      if one.is_open and one.entry.event is :began(subject) {
+        any warning in found { warning.starts_with(still_open(one.entry.line, subject)) }
+      }
+    }
+
     if exclusion.is_open and exclusion.entry.event is :began(subject) {
       found.push(
-        "Line {exclusion.entry.line}: {still_open(subject)}. It's excluded through {iso(exclusion.period.last)} for now."
+        "{still_open(exclusion.entry.line, subject)}. It's excluded through {iso(exclusion.period.last)} for now."
       )
     }
   }
@@ -36,13 +49,13 @@ pub fn list(clock: TrialClock) -> List<Text> {
   found
 }
 
-fn still_open(subject: Subject) -> Text {
+fn still_open(line: Int, subject: Subject) -> Text {
   state = match subject.kind {
     :motion | :competency => "is undecided"
     :codefendant => "hasn't ended"
   }
 
-  "{subject.label()} {state}, so its period is still open"
+  "Line {line}: {subject.label()} {state}, so its period is still open"
 }
 
 fn advisement_note(clock: TrialClock, exclusion: Exclusion) -> Text? {
