@@ -6,6 +6,7 @@
 - **Does a period that begins the day after the last counted day extend the deadline?** Some courts would allow a trial during it. Here the deadline is always the last counted day, which is the earlier answer.
 - **Is a continuance "open" until its last day has passed?** Here it isn't, since the order fixes its end. A period is open when the docket doesn't say when it ends.
 - **Are the days on which a motion is filed and decided both excluded?** The circuits have differed. Here both are, as are the first and last days of every other period.
+- **Should `first appearance: Roe` be refused?** The text may be a harmless remark, or may name a codefendant, whose appearance shouldn't start my client's clock. Here the line counts as my client's, and gets a warning. So does an indictment or an arraignment with text after it.
 
 ## Rules that must always hold
 1. No day is excluded twice: merged excludable periods never overlap.
@@ -18,7 +19,7 @@
 
 ## Other rules that a user would notice
 - An event that's dated after today, or after `--as-of`, is refused, so that an expected ruling or a mistyped year can't close a period. A continuance may run past that day.
-- A continuance can't begin before the day of its order.
+- A continuance can't begin before the day of its order. Findings that are only spaces, even invisible ones, are refused.
 - A docket has one indictment or information. A superseding one doesn't restart the clock, and a second such line is refused. Retrials, and the limit on transport time in § 3161(h)(1)(F), aren't modeled.
 - An undecided motion keeps the deadline provisional even after its 30 days under advisement have run, or if it was filed after the deadline.
 - A motion with no `motion submitted` line is excluded for as long as it's pending, with a warning once that's over 30 days.

@@ -39,6 +39,8 @@ Each line is a date, as YYYY-MM-DD, and an event, as in `2026-03-20 motion filed
 
 NAME ties a matter's lines together, so spell it the same on each, and give each motion, exam or delay its own. One of each kind can go without a name.
 
+An indictment, information, first appearance or arraignment takes no name, and is always your client's. Text after a colon on such a line is ignored, with a warning, so keep a codefendant's appearance in a comment. Text after `without findings:` is ignored too.
+
 A motion, exam or delay that hasn't ended is **open**. It's excluded through today, or its 30th day under advisement if that's earlier, and the deadline is provisional.
 
 ## What's proved

@@ -25,7 +25,8 @@ pub type Event =
   | ended(Subject)
   | continuance(Continuance)
 
-pub data Entry { line: Int, day: Day, event: Event }
+// `text` is whatever follows the colon.
+pub data Entry { line: Int, day: Day, event: Event, text: Text = "" }
 
 // Something that's wrong with one line of the docket.
 pub data Mistake { line: Int, message: Text }
@@ -84,8 +85,9 @@ fn parse_line(line: Int, text: Str) -> Entry? {
   (head, tail) = text.cut(':')
   (date, phrase) = single_spaced(head).cut(' ')
   day = parse_date(date)
-  event = parse_event(day, (phrase else "").lower_ascii(), single_spaced(tail else ""))
-  Entry { line, day, event }
+  after_colon = single_spaced(tail else "")
+  event = parse_event(day, (phrase else "").lower_ascii(), after_colon)
+  Entry { line, day, event, text: after_colon }
 }
 
 fn single_spaced(text: Str) -> Text { text.words().list().join(" ") }

@@ -1,6 +1,6 @@
 // What the lawyer should look at before relying on the deadline.
 import ./calendar { iso }
-import ./entries { Subject }
+import ./entries { Entry, Event, Subject }
 import ./statute { Exclusion, advisement_days, is_unfinished }
 import ./trial_clock { TrialClock }
 
@@ -40,6 +40,8 @@ pub fn list(clock: TrialClock) -> List<Text> {
     if entry.event is :continuance(order) and order.findings is none {
       found.push("Line {entry.line}: this continuance has no findings, so it excludes nothing.")
     }
+
+    if unused_text_note(entry) is some(note) { found.push("Line {entry.line}: {note}.") }
   }
 
   if calendar.is_weekend(clock.deadline.day) {
@@ -72,4 +74,19 @@ fn advisement_note(clock: TrialClock, exclusion: Exclusion) -> Text? {
   pending_through = clock.docket.day_of(:ended(subject)) else clock.docket.as_of
   if pending_through == last { return none }
   "{subject.label()} excludes nothing after {iso(last)}, its {advisement_days}th day under advisement"
+}
+
+// The text may name a codefendant or a superseding indictment, and the line moves the clock anyway.
+fn unused_text_note(entry: Entry) -> Text? {
+  if entry.text.is_blank() { return none }
+  meaning = try unnamed_event(entry.event)
+  "\"{entry.text}\" is ignored, and this line is taken as your client's {meaning}"
+}
+
+// Returns none for an event that has a name or findings after its colon.
+table unnamed_event(event: Event) -> Str? {
+  :indictment  => "indictment or information"
+  :appearance  => "first appearance"
+  :arraignment => "arraignment"
+  :began(_) or :submitted(_) or :ended(_) or :continuance(_) => none
 }

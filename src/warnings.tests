@@ -1,4 +1,4 @@
-import ./samples { docket_of }
+import ./samples { day, docket_of }
 
 // These lines come first, so they keep their numbers. With no exclusions, day 70 is Monday, May 18.
 fn warnings_for(lines: [Str], limit: Int = 70) -> List<Text> {
@@ -50,3 +50,23 @@ test "a deadline on a Saturday or a Sunday is pointed out" {
   expect warnings_for([], each(68, 69))
     == ["The deadline is on a weekend, and hasn't been moved. See Fed. R. Crim. P. 45(a)."]
 }
+
+test "text after an event that takes no name is pointed out, and the line still counts" {
+  clock = TrialClock(
+    docket_of([
+      "2026-03-02 information: superseding",
+      "2026-03-03 first appearance: Roe",
+      "2026-03-09 arraignment:  not guilty: all counts",
+    ]),
+    70,
+  )
+
+  expect clock.start == day("2026-03-03")
+  expect list(clock) == [
+    "Line 1: \"superseding\" is ignored, and this line is taken as your client's indictment or information.",
+    "Line 2: \"Roe\" is ignored, and this line is taken as your client's first appearance.",
+    "Line 3: \"not guilty: all counts\" is ignored, and this line is taken as your client's arraignment.",
+  ]
+}
+
+expect warnings_for(["2026-03-09 first appearance: "]) == []
