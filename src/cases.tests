@@ -78,11 +78,18 @@ fn Item.stops_clock(self, day: Int, today: Int) -> Bool {
   }
 }
 
+pub fn Case.start(self) -> Int { max(@indicted, min(@appeared, @arraigned)) }
+
+// How many things on the docket exclude this day.
+pub fn Case.grounds(self, day: Int, today: Int) -> Int {
+  @items.count(item => item.stops_clock(day, today)) + if day == @arraigned { 1 } else { 0 }
+}
+
 // Each line of the ledger, as its date and either its count or "x".
 pub fn Case.expected_ledger(self, limit: Int, today: Int) -> List<Text> {
-  var lines = List<Text>(), day = max(@indicted, min(@appeared, @arraigned)) + 1, counted = 0
+  var lines = List<Text>(), day = @start() + 1, counted = 0
   while counted < limit {
-    is_stopped = day == @arraigned or @items.any(item => item.stops_clock(day, today))
+    is_stopped = @grounds(day, today) > 0
     if not is_stopped { counted += 1 }
     lines.push(if is_stopped { "{date(day)} x" } else { "{date(day)} {counted}" })
     day += 1

@@ -8,6 +8,10 @@ fn shortened(line: Str) -> Text {
   if words[2] == "excluded:" { "{words[0]} x" } else { "{words[0]} {words[3]}" }
 }
 
+fn in_days(count: Int) -> Text {
+  if count == 1 { "1 day" } else { "{count} days" }
+}
+
 test "the report agrees with a slow count" (
   case: Case,
   limit: SmallLimit,
@@ -38,4 +42,30 @@ test "the report agrees with a slow count" (
   totals = top.lines().filter(line => line.starts_with("  ") and line.ends_with(" excluded"))
   expect totals.sum(line => line.words().get(3)?.to_int() else panic("it's a number"))
     == expected.size - limit
+
+  // The overview's figures are the ledger's.
+  start = case.start()
+  expect top.lines()[1]
+    == "The clock started on {date(start)}. To the deadline: {in_days(limit)} counted, {expected.size - limit} excluded."
+
+  late = today - start - expected.size
+  used = expected.first_items(today - start).count(line => not line.ends_with("x"))
+  standing = if late > 0 {
+    "the limit was reached {in_days(late)} ago"
+  } else {
+    "{in_days(used)} counted, {limit - used} left"
+  }
+
+  expect top.lines()[2] == "As of {date(today)}: {standing}."
+  expect rows.ends_with(if open > 0 { "<- PROVISIONAL deadline\n" } else { "<- deadline\n" })
+
+  // The periods are listed by date. They and the ledger give every ground for excluding a day.
+  listed = top.lines().filter(line => line.contains("  line ")).map(line => line.words().list())
+  expect listed.map(words => words[0]).is_sorted()
+  for at, row in rows.lines() {
+    grounds = case.grounds(start + 1 + at, today)
+    day = "{date(start + 1 + at)}"
+    expect listed.count(words => words[0] <= day <= words[2]) == grounds
+    expect row.count("excluded: ") + row.count("; ") == grounds
+  }
 }

@@ -27,7 +27,10 @@ test "a motion that's under advisement too long has stopped excluding days" {
   ran_out = "Line 1: motion excludes nothing after 2026-05-01, its 30th day under advisement."
   expect warnings_for(motion + ["2026-05-01 motion decided"]) == []
   expect warnings_for(motion + ["2026-05-02 motion decided"]) == [ran_out]
-  expect warnings_for(motion)[1] == ran_out
+  expect warnings_for(motion) == [
+    "Line 1: motion is undecided, so its period is still open. It's excluded through 2026-05-01 for now.",
+    ran_out,
+  ]
 }
 
 test "a long motion may be missing the day it was submitted" {
@@ -43,6 +46,11 @@ test "a continuance that has no effect says why" {
     == ["Line 1: this continuance has no findings, so it excludes nothing."]
   expect warnings_for(["2026-05-19 continuance through 2026-06-30 with findings: too late"])
     == ["Line 1: this period begins after the deadline, and doesn't move it."]
+}
+
+test "a period that moves the deadline isn't said to come after it" {
+  expect warnings_for(["2026-05-18 continuance through 2026-05-18 with findings: just in time"])
+    == []
 }
 
 test "a deadline on a Saturday or a Sunday is pointed out" {
