@@ -24,4 +24,4 @@
 - An undecided motion keeps the deadline provisional even after its 30 days under advisement have run, or if it was filed after the deadline.
 - A motion with no `motion submitted` line is excluded for as long as it's pending, with a warning once that's over 30 days.
 - A continuance without findings, a period that begins after the deadline, and a deadline on a weekend each get a warning. Holidays aren't known.
-- A docket that has a control character other than a tab is refused, even in a comment. So is one whose clock hasn't started, or whose deadline is after the year 9999.
+- A docket that has a control character other than a tab is refused, even in a comment. So is one that isn't UTF-8, whose clock hasn't started, or whose deadline is after the year 9999.

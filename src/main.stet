@@ -38,8 +38,9 @@ spec fn was_asked_for(clock: TrialClock) -> Bool {
       } else {
         any today() returned day { clock.docket.as_of == day }
       })
-      and any io.read_text(path, _) returned text {
+      and any io.read(path, _) returned bytes {
         path == options.docket.path()
+          and bytes.utf8() is some(text)
           and entries.parse(text) returns listed
           and clock.docket.entries == listed
       }
@@ -65,6 +66,15 @@ table Exit     | code: u8 {
 }
 
 type Failure { exit: Exit, message: Text }
+
+fn not_utf8(docket: [u8]) -> Failure {
+  at = docket.split('\n').list().find_where(line => line.utf8() is none)
+    else panic("valid lines make a valid file")
+  Failure {
+    exit: :cannot_start,
+    message: "line {at + 1}: this isn't UTF-8. Save the docket as UTF-8",
+  }
+}
 
 fn today() -> Day {
   here = zone.local(system.time_zone()) catch e {
@@ -112,10 +122,11 @@ fn run(options: Options) {
   claim if succeeds { user.any_pager returned _ }
   claim count.calls.size <= 1
 
-  text = io.read_text(options.docket.path()) catch e {
+  bytes = io.read(options.docket.path()) catch e {
     fail Failure { exit: :cannot_start, message: "{e}" }
   }
 
+  text = bytes.utf8() else fail not_utf8(bytes)
   as_of = if options.as_of is some(date) { date.day_number() } else { today() }
   clock = count(text, as_of, options.limit)
   if options.no_copy { return show(clock) }

@@ -66,6 +66,15 @@ test "a docket that can't be counted gives a reason and no deadline" with scenar
   })
 }
 
+test "a line that isn't UTF-8 is refused by its number" with scenarios {
+  section_sign: [u8; 1] = [0xa7]  // as Windows-1252 has it
+  (before, after) = each(("2026-04-01 motion filed: ", " 3161\n# Peña"), ("# Peña", ""), ("", "\n"))
+  with_docket(concat([started, before, section_sign, after]), [], () => {
+    expect run_command("docket --as-of 2026-06-01")
+      == refusal(2, "line 3: this isn't UTF-8. Save the docket as UTF-8")
+  })
+}
+
 test "a bad command line, file or time zone exits with 2" with scenarios {
   with_docket(started, ["TZ=Nowhere/Town"], () => {
     expect run_command("missing") == refusal(2, "\"missing\": no such file or folder")
