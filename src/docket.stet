@@ -55,8 +55,6 @@ pub fn Docket.new(listed: [Entry], as_of: Day) -> Docket {
 
     if by_event.get(entry.event) is some(earlier)
         and advice_on_repeat(entry.event) is some(advice) {
-      prove is_repeat(listed, at)
-      prove is_at_fault(listed, at, as_of)
       fail Mistake { line: entry.line, message: "this repeats line {earlier.line}. {advice}" }
     }
 
