@@ -44,10 +44,28 @@ An indictment, information, first appearance or arraignment takes no name, and i
 A motion, exam or delay that hasn't ended is **open**. It's excluded through today, or its 30th day under advisement if that's earlier, and the deadline is provisional.
 
 ## What's proved
-For every docket that's accepted, given its events as they were read and the day the clock started:
+**Reading the docket**
+- No line is skipped. Each one that isn't blank or a comment becomes one event, or the docket is refused at the first line that can't be understood. What a line means, and which lines can be understood, is only tested.
+- Those events are refused exactly when one is dated after the as-of day, repeats one that can only happen once, or submits or ends a matter that hasn't begun by then, or ends it before it was submitted. The refusal has the line of such an event.
+- Otherwise there's a deadline, unless the clock hasn't started or the limit isn't reached by the end of the year 9999.
+
+**The count,** given the events as they were read
+- The clock starts on the first day by which there has been both an indictment and an appearance.
 - The merged periods never overlap, and cover exactly the days that some event excludes.
 - Each day after the start, through the deadline, is in the count once, as counted or as excluded. The counted days total exactly the limit, and the deadline is the last of them.
-- A continuance without findings excludes nothing.
-- The deadline is provisional exactly when something is open. Its headline then begins with `PROVISIONAL`, and whatever is copied ends with `(provisional)`.
+- A continuance without findings excludes nothing. Two accepted dockets that differ only in such continuances, or in the order of their lines, have the same deadline for the same as-of day and limit.
+- The deadline is provisional exactly when something is open, and the list of warnings has one for each open matter.
 
-**Only tested:** reading the file, which dockets are accepted, finding the start and today's date, writing out dates, the warnings, the printed report, and reaching the pager and the clipboard (with stand-ins for both). Reports on generated dockets are compared with a separate, slow count.
+**What you get**
+- The report, and whatever is copied, come from one count: that of the file you named, with your limit and as-of day. Without `--as-of`, finding today's date is only tested.
+- What's copied is the deadline alone if it's final. If it's provisional, it begins with the deadline and ends with `(provisional)`. A run that succeeds has tried to copy it, except under `--no-copy`, which never does.
+- The report begins with a headline that starts with `PROVISIONAL` or `Final`, as the deadline is, and ends with the deadline's date. A whole report ends with `<- PROVISIONAL deadline` or `<- deadline` to match. The rest of its text is only tested, including that the warnings are printed and that nothing else calls a provisional deadline final.
+
+These proofs don't rule out a crash, and they take the writing of a date in words on trust.
+
+**Checked on every run:** the file is UTF-8, a continuance doesn't end before it begins, its findings aren't blank, and the limit is at least 1.
+
+**Only tested,** besides what's named above: reading the options, writing out dates, the other warnings, the messages and exit codes, and getting the text to the pager and the clipboard (with stand-ins for both).
+- On generated dockets, the report and the clipboard are compared with a separate, slow count.
+- A fault that's planted in a generated docket has to give its line and no deadline. Each form of line is also tried with a character or a word lost or added at each place before its colon.
+- Each date from 1970 through 2100 is compared with a calendar that's kept by hand.
