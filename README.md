@@ -59,7 +59,7 @@ A motion, exam or delay that hasn't ended is **open**. It's excluded through tod
 **What you get**
 - The report, and whatever is copied, come from one count: that of the file you named, with your limit and as-of day. Without `--as-of`, finding today's date is only tested.
 - What's copied is the deadline alone if it's final. If it's provisional, it begins with the deadline and ends with `(provisional)`. A run that succeeds has tried to copy it, except under `--no-copy`, which never does.
-- The report begins with a headline that starts with `PROVISIONAL` or `Final`, as the deadline is, and ends with the deadline's date. A whole report ends with `<- PROVISIONAL deadline` or `<- deadline` to match. The rest of its text is only tested, including that the warnings are printed and that nothing else calls a provisional deadline final.
+- The report begins with its headline, which runs from `PROVISIONAL` or `Final`, whichever is true, to the deadline's date. A whole report ends with `<- PROVISIONAL deadline` or `<- deadline` to match. The rest of its text is only tested, including that the warnings are printed and that nothing else calls a provisional deadline final.
 
 These proofs don't rule out a crash, and they take the writing of a date in words on trust.
 

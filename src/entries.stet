@@ -25,8 +25,8 @@ pub type Event =
   | ended(Subject)
   | continuance(Continuance)
 
-// `text` is whatever follows the colon.
-pub data Entry { line: Int, day: Day, event: Event, text: Text = "" }
+// `remark` is the text after the colon, for an event that takes no name or findings.
+pub data Entry { line: Int, day: Day, event: Event, remark: Text = "" }
 
 // Something that's wrong with one line of the docket.
 pub data Mistake { line: Int, message: Text }
@@ -87,7 +87,8 @@ fn parse_line(line: Int, text: Str) -> Entry? {
   day = parse_date(date)
   after_colon = single_spaced(tail else "")
   event = parse_event(day, (phrase else "").lower_ascii(), after_colon)
-  Entry { line, day, event, text: after_colon }
+  remark: Text = if event is :indictment | :appearance | :arraignment { after_colon } else { "" }
+  Entry { line, day, event, remark }
 }
 
 fn single_spaced(text: Str) -> Text { text.words().list().join(" ") }

@@ -41,7 +41,7 @@ pub fn list(clock: TrialClock) -> List<Text> {
       found.push("Line {entry.line}: this continuance has no findings, so it excludes nothing.")
     }
 
-    if unused_text_note(entry) is some(note) { found.push("Line {entry.line}: {note}.") }
+    if remark_note(entry) is some(note) { found.push("Line {entry.line}: {note}.") }
   }
 
   if calendar.is_weekend(clock.deadline.day) {
@@ -77,10 +77,10 @@ fn advisement_note(clock: TrialClock, exclusion: Exclusion) -> Text? {
 }
 
 // The text may name a codefendant or a superseding indictment, and the line moves the clock anyway.
-fn unused_text_note(entry: Entry) -> Text? {
-  if entry.text.is_blank() { return none }
+fn remark_note(entry: Entry) -> Text? {
+  if entry.remark.is_blank() { return none }
   meaning = try unnamed_event(entry.event)
-  "\"{entry.text}\" is ignored, and this line is taken as your client's {meaning}"
+  "\"{entry.remark}\" is ignored, and this line is taken as your client's {meaning}"
 }
 
 // Returns none for an event that has a name or findings after its colon.
