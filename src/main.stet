@@ -25,26 +25,29 @@ claim before user.any_copy(text) {
 }
 
 // The same goes for the report. Apart from it, only --help prints to standard output.
-claim before report.write(clock, _) { was_asked_for(clock) }
+claim before show(clock) { was_asked_for(clock) }
+claim never uses report.write except [show]
 claim never uses programs except [user.any_copy, user.any_pager]
 claim never uses Stdout except [user.any_pager, cli.read, cli.report]
 
 // This is the count of the file that the command line names, with its limit and its as-of day.
 spec fn was_asked_for(clock: TrialClock) -> Bool {
-  any cli.read<Options>(_, _, _, _, _) returned options {
-    clock.limit == options.limit
-      and (if options.as_of is some(date) {
-        clock.docket.as_of == date.day_number()
-      } else {
-        any today() returned day { clock.docket.as_of == day }
-      })
-      and any io.read(path, _) returned bytes {
-        path == options.docket.path()
-          and bytes.utf8() is some(text)
-          and entries.parse(text) returns listed
-          and clock.docket.entries == listed
-      }
-  }
+  any cli.read<Options>(_, _, _, _, _) returned options { is_count_for(options, clock) }
+}
+
+spec fn is_count_for(options: Options, clock: TrialClock) -> Bool {
+  clock.limit == options.limit
+    and (if options.as_of is some(date) {
+      clock.docket.as_of == date.day_number()
+    } else {
+      any today() returned day { clock.docket.as_of == day }
+    })
+    and any io.read(path, _) returned bytes {
+      path == options.docket.path()
+        and bytes.utf8() is some(text)
+        and entries.parse(text) returns listed
+        and clock.docket.entries == listed
+    }
 }
 
 // Counts the days toward a speedy trial deadline, from a text file of dated docket events.
@@ -104,6 +107,8 @@ fn count(text: Str, as_of: Day, limit: ledger.Limit) -> TrialClock {
 }
 
 fn show(clock: TrialClock) {
+  claim before report.write(shown, _) { identical(shown, clock) }
+
   user.any_pager(add => report.write(clock, add)) catch e {
     fail Failure { exit: :output_lost, message: "the report is incomplete: {e}" }
   }
