@@ -69,6 +69,11 @@ test "findings that are only invisible spaces aren't findings" {
     == "1: give the findings after a colon"
 }
 
+test "a soft hyphen isn't findings" {
+  expect complaint("2026-04-01 continuance through 2026-04-30 with findings: \u{ad}")
+    == "1: give the findings after a colon"
+}
+
 test "an event can't hide behind an odd line break, and a name can't control the terminal" {
   odd = each("\r", "\u{b}", "\u{85}", "\u{2028}", "\u{1b}")
   expect complaint("# note{odd}2026-03-02 motion filed").starts_with("1: there's a control")
