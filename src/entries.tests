@@ -1,3 +1,5 @@
+import unicode
+
 // Day 0 is January 1, 1970, so these tests use that month.
 fn event(text: Str) -> Event { parse("1970-01-03 {text}")[0].event }
 
@@ -72,6 +74,28 @@ test "findings that are only invisible spaces aren't findings" {
 test "a soft hyphen isn't findings" {
   expect complaint("2026-04-01 continuance through 2026-04-30 with findings: \u{ad}")
     == "1: give the findings after a colon"
+}
+
+fn has_findings(text: Str) -> Bool {
+  order = event("continuance through 1970-01-09 with findings: {text}") catch _ { return false }
+  order is :continuance(found) and found.findings is not none
+}
+
+test "no space, mark, symbol or invisible character makes findings, or spoils real ones" {
+  for code in 0..=0xe0fff {
+    c = Char.of(u32(code)) else continue
+    is_wordless = unicode.category(c).label[0] is 'Z' | 'M' | 'P' | 'S'
+      or unicode.category(c) is :format
+      or unicode.is_default_ignorable(c)
+    if is_wordless and not c.is_unsafe_to_print() {
+      expect not has_findings("{c}") and not has_findings("{c} {c}{c}")
+      expect has_findings("{c}new counsel{c}")
+    }
+  }
+}
+
+test "findings can be in any script, or just a docket number" {
+  expect has_findings(each("complex case", "(h)(7)", "#41", "§ 3161", "é", "案情复杂"))
 }
 
 test "an event can't hide behind an odd line break, and a name can't control the terminal" {
