@@ -63,7 +63,7 @@ A motion, exam or delay that hasn't ended is **open**. It's excluded through tod
 
 These proofs don't rule out a crash, and they take the writing of a date in words on trust.
 
-**Checked on every run:** the file is UTF-8, a continuance doesn't end before it begins, its findings aren't blank, and the limit is at least 1.
+**Checked on every run:** the file is UTF-8, a continuance doesn't end before it begins, its findings have a visible letter or digit, and the limit is at least 1.
 
 **Only tested,** besides what's named above: reading the options, writing out dates, the other warnings, the messages and exit codes, and getting the text to the pager and the clipboard (with stand-ins for both).
 - On generated dockets, the report and the clipboard are compared with a separate, slow count.

@@ -1,4 +1,5 @@
 // Reads the lines of a docket file, each of which is `DATE EVENT` or `DATE EVENT: TEXT`.
+import unicode
 import ./calendar { Day }
 import ./periods { Period }
 
@@ -12,7 +13,12 @@ pub table Kind | noun: Str           | began: Str                | ended: Str {
 // The lines about one matter are tied together by its kind and name. The name may be empty.
 pub data Subject { kind: Kind, name: Text }
 
-type Findings = Text where not it.is_blank()
+type Findings = Text where it.chars.any(c => is_in_a_word(c))
+
+// A few letters, such as the Hangul filler, are invisible.
+fn is_in_a_word(c: Char) -> Bool {
+  (unicode.is_letter(c) or unicode.is_digit(c)) and not unicode.is_default_ignorable(c)
+}
 
 pub data Continuance { period: Period, findings: Findings? }
 
