@@ -164,6 +164,16 @@ test "without a clipboard, the report is whole and the user is told" with scenar
   })
 }
 
+test "a failed copy is reported even if the reader goes away, as head does" with scenarios {
+  with_docket(doe, [], () => {
+    process = start_command("docket --as-of 2026-09-01")
+    process.close_output()
+    expect process.wait_for_exit(1m) == 141
+    expect process.stderr()
+      == "speedy-trial: couldn't reach the clipboard, so the deadline was NOT copied: September 23, 2026 (provisional)\n"
+  })
+}
+
 test "the clipboard is left alone after a mistake, or on request" with scenarios {
   with_docket(doe, ["DISPLAY=:0"], () => {
     expect run_command("docket --as-of 2026-08-01").exit_code == 1
