@@ -127,6 +127,11 @@ fn run(options: Options) {
   claim if succeeds { user.any_pager returned _ }
   claim count.calls.size <= 1
 
+  // However the report ends, the user is told how the copy went.
+  claim after copy_deadline(_) returned outcome {
+    any io.print_error(said) returned _ { said.ends_with(outcome) }
+  }
+
   bytes = io.read(options.docket.path()) catch e {
     fail Failure { exit: :cannot_start, message: "{e}" }
   }

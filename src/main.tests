@@ -174,6 +174,47 @@ test "a failed copy is reported even if the reader goes away, as head does" with
   })
 }
 
+type Clipboard = working | broken | missing
+type Reader = file | closed_pipe | pager | pager_that_is_quit | failing_pager
+
+test "the user is told once whether the deadline was copied, however the report ends"
+    with scenarios {
+  (clipboard, reader) = (each(Clipboard.all), each(Reader.all))
+  with_docket(doe, if clipboard is :missing { [] } else { ["DISPLAY=:0"] }, () => {
+    Exec.only_scripts = true
+    Exec.register("xclip", Script {
+      steps: [:read_to_end],
+      code: if clipboard is :broken { 1 } else { 0 },
+    })
+
+    Exec.register("sh", match reader {
+      :pager_that_is_quit => Script {}
+      :failing_pager => Script { code: 127 }
+      else => Script { steps: [:read_to_end] }
+    })
+
+    process =
+      start_command("docket --as-of 2026-09-01", has_terminal: reader is not :file | :closed_pipe)
+    if reader is :closed_pipe { process.close_output() }
+    expect process.wait_for_exit(1m) == match reader {
+      :closed_pipe => 141
+      :failing_pager => 3
+      else => 0
+    }
+
+    said = if reader is :file | :closed_pipe { process.stderr() } else { process.terminal_output() }
+    word = if clipboard is :working {
+      "copied to the clipboard"
+    } else {
+      "couldn't reach the clipboard, so the deadline was NOT copied"
+    }
+
+    expect said.lines().filter(line => line.contains("clipboard"))
+      == ["speedy-trial: {word}: September 23, 2026 (provisional)"]
+    expect said.lines().size == if reader is :failing_pager { 2 } else { 1 }
+  })
+}
+
 test "the clipboard is left alone after a mistake, or on request" with scenarios {
   with_docket(doe, ["DISPLAY=:0"], () => {
     expect run_command("docket --as-of 2026-08-01").exit_code == 1
