@@ -28,7 +28,7 @@ claim before user.any_copy(text) {
 claim before show(clock) { was_asked_for(clock) }
 claim never uses report.write except [show]
 claim never uses programs except [user.any_copy, user.any_pager]
-claim never uses Stdout except [user.any_pager, cli.read, cli.report]
+claim never uses Stdout except [show, cli.read, cli.report]
 
 // This is the count of the file that the command line names, with its limit and its as-of day.
 spec fn was_asked_for(clock: TrialClock) -> Bool {
@@ -66,6 +66,7 @@ table Exit     | code: u8 {
   bad_docket   | 1
   cannot_start | 2
   output_lost  | 3
+  reader_left  | 141  // as a shell expects after `| head`
 }
 
 type Failure { exit: Exit, message: Text }
@@ -109,9 +110,18 @@ fn count(text: Str, as_of: Day, limit: ledger.Limit) -> TrialClock {
 fn show(clock: TrialClock) {
   claim before report.write(shown, _) { identical(shown, clock) }
 
-  user.any_pager(add => report.write(clock, add)) catch e {
-    fail Failure { exit: :output_lost, message: "the report is incomplete: {e}" }
+  // any_pager can print to a pipe too, but it ends the program on the spot if the pipe is closed.
+  if Terminal.is_terminal(:output) {
+    user.any_pager(add => report.write(clock, add)) catch e { fail incomplete(:output_lost, "{e}") }
+  } else {
+    report.write(clock, piece => io.write_stdout(piece)) catch e {
+      fail incomplete(if e.reason is :closed { :reader_left } else { :output_lost }, "{e}")
+    }
   }
+}
+
+fn incomplete(exit: Exit, reason: Str) -> Failure {
+  Failure { exit, message: "the report is incomplete: {reason}" }
 }
 
 // Returns what to tell the user.
@@ -124,7 +134,7 @@ fn copy_deadline(clock: TrialClock) -> Text {
 fn run(options: Options) {
   claim if options.no_copy { user.any_copy never called }
   claim if succeeds and not options.no_copy { user.any_copy called }
-  claim if succeeds { user.any_pager returned _ }
+  claim if succeeds { user.any_pager returned _ or report.write returned _ }
   claim count.calls.size <= 1
 
   // However the report ends, the user is told how the copy went.
@@ -143,14 +153,19 @@ fn run(options: Options) {
 
   // The copy comes first, so that it can be pasted while the pager is open. The word on it comes
   // last, so that the pager doesn't scroll it away.
-  outcome = copy_deadline(clock)
-  show(clock)
-  io.print_error("speedy-trial: {outcome}")
+  outcome = "speedy-trial: {copy_deadline(clock)}"
+  show(clock) catch failure {
+    io.print_error(outcome)
+    fail failure
+  }
+
+  io.print_error(outcome)
 }
 
 fn main() -> u8 {
   options = cli.read<Options>("speedy-trial") catch e { return cli.report(e) }
   run(options) catch failure {
+    if failure.exit is :reader_left { return failure.exit.code }
     return io.report(failure.exit.code, "speedy-trial: {system.unquoted_line(failure.message)}")
   }
 

@@ -25,6 +25,10 @@ code=0
 "$PROGRAM" docket --no-copy > /dev/full 2> err || code=$?
 [ "$code" = 3 ] || fail "lost output exited with $code"
 
+# This ledger is more than a pipe holds, so head leaves before its end.
+PATH=/nowhere "$PROGRAM" docket --as-of 2026-06-01 --limit 100000 2> err | head -n 1 > out
+grep -q 'NOT copied' err || fail 'a closed pipe hid the failed copy'
+
 # 10,000 motions over 90 years, newest first. Each year's lie within January 1 to 28.
 awk 'BEGIN {
   for (n = 10000; n > 0; n--) {
