@@ -24,6 +24,13 @@ test "nothing ends that didn't begin under the same kind and name" {
   expect complaint(["2026-04-01 motion submitted"]).starts_with("1: there's no")
 }
 
+test "a name that's pasted with a no-break space is the name that was typed" {
+  pasted = "2026-04-01 motion filed: dismiss under §\u{a0}3162"
+  expect complaint([pasted, "2026-04-09 motion decided: dismiss under § 3162"]) == "accepted"
+  expect complaint([pasted, "2026-04-01 motion filed: dismiss under § 3162"])
+    .starts_with("2: this repeats line 1")
+}
+
 test "a motion is filed, submitted and decided in that order, if only within a day" {
   filed = "2026-04-02 motion filed"
   expect complaint([filed, "2026-04-01 motion decided"]) == "2: this can't be dated before line 1"
