@@ -120,6 +120,43 @@ const forms: [Str; 13] = [
   "1970-01-03 continuance from 1970-01-05 through 1970-01-09 without findings",
 ]
 
+// Ways to write the same text that nobody can tell apart on a page.
+type Disguise =
+  | no_break_space
+  | thin_space
+  | soft_hyphen
+  | zero_width
+  | byte_order_mark
+  | split_accent
+
+fn Disguise.of(self, c: Char) -> Text {
+  match self {
+    :no_break_space if c == ' ' => "\u{a0}"
+    :thin_space if c is ' ' | ':' => "{c}\u{2009}"
+    :soft_hyphen => "{c}\u{ad}"
+    :zero_width => "\u{200b}{c}"
+    :byte_order_mark => "\u{feff}{c}"
+    :split_accent => unicode.nfd("{c}")
+    else => "{c}"
+  }
+}
+
+test "a line means what it looks like, whatever can't be seen in it" (disguises: [Disguise; 100]) {
+  line = each(forms).cut(':').0 + each("", ": Peña, ñ § 2 ")
+  var disguised = ""
+  for at, c in line.char_list() { disguised += disguises[at].of(c) }
+  if complaint(line) == "accepted" {
+    expect parse(disguised) == parse(line)
+  } else {
+    expect complaint(disguised) == complaint(line)
+  }
+}
+
+test "names that look different stay different" {
+  expect event("motion filed: {each("Pena 2", "Peña2", "peña 2", "Peña ²", "Peña 2.")}")
+    != event("motion filed: Peña 2")
+}
+
 test "a character that's lost, added or mistyped before the colon gets the line refused" {
   line = each(forms)
   expect complaint(line) == "accepted"
