@@ -20,6 +20,7 @@
 ## Other rules that a user would notice
 - An event that's dated after today, or after `--as-of`, is refused, so that an expected ruling or a mistyped year can't close a period. A continuance may run past that day.
 - A continuance can't begin before the day of its order. Findings with no visible letter or digit are refused.
+- An event's line is read as it looks. No-break and other spaces are plain spaces, invisible characters such as a soft hyphen are dropped, and an accent can be typed either way.
 - A docket has one indictment or information. A superseding one doesn't restart the clock, and a second such line is refused. Retrials, and the limit on transport time in § 3161(h)(1)(F), aren't modeled.
 - An undecided motion keeps the deadline provisional even after its 30 days under advisement have run, or if it was filed after the deadline.
 - A motion with no `motion submitted` line is excluded for as long as it's pending, with a warning once that's over 30 days.

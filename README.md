@@ -37,7 +37,7 @@ Each line is a date, as YYYY-MM-DD, and an event, as in `2026-03-20 motion filed
 | `continuance through DATE with findings: TEXT` | Excludes the line's day through DATE. If it begins later, write `continuance from DATE through DATE …` |
 | `continuance through DATE without findings` | Excludes nothing |
 
-NAME ties a matter's lines together, so spell it the same on each, and give each motion, exam or delay its own. One of each kind can go without a name.
+NAME ties a matter's lines together, so spell it the same on each, capitals included, and give each motion, exam or delay its own. One of each kind can go without a name.
 
 An indictment, information, first appearance or arraignment takes no name, and is always your client's. Text after a colon on such a line is ignored, with a warning, so keep a codefendant's appearance in a comment. Text after `without findings:` is ignored too.
 

@@ -89,15 +89,20 @@ fn parse_line(line: Int, text: Str) -> Entry? {
 
   if text.is_blank() or text.trim().starts_with("#") { return none }
   (head, tail) = text.cut(':')
-  (date, phrase) = single_spaced(head).cut(' ')
+  (date, phrase) = as_seen(head).cut(' ')
   day = parse_date(date)
-  after_colon = single_spaced(tail else "")
+  after_colon = as_seen(tail else "")
   event = parse_event(day, (phrase else "").lower_ascii(), after_colon)
   remark: Text = if event is :indictment | :appearance | :arraignment { after_colon } else { "" }
   Entry { line, day, event, remark }
 }
 
-fn single_spaced(text: Str) -> Text { text.words().list().join(" ") }
+// Text that's pasted from a filing can differ from the same text typed in ways that don't show: its
+// kinds of space, invisible characters, and whether an accent is a character of its own.
+fn as_seen(text: Str) -> Text {
+  visible = unicode.split_where(text, c => unicode.is_default_ignorable(c)).join("")
+  unicode.nfc(unicode.words(visible).join(" "))
+}
 
 fn parse_date(text: Str) -> Day {
   calendar.parse(text)
