@@ -6,7 +6,11 @@
 - **Does a period that begins the day after the last counted day extend the deadline?** Some courts would allow a trial during it. Here the deadline is always the last counted day, which is the earlier answer.
 - **Is a continuance "open" until its last day has passed?** Here it isn't, since the order fixes its end. A period is open when the docket doesn't say when it ends.
 - **Are the days on which a motion is filed and decided both excluded?** The circuits have differed. Here both are, as are the first and last days of every other period.
-- **Should `first appearance: Roe` be refused?** The text may be a harmless remark, or may name a codefendant, whose appearance shouldn't start my client's clock. Here the line counts as my client's, and gets a warning. So does an indictment or an arraignment with text after it.
+- **Should `first appearance: Roe` be refused?** The text may be a harmless remark, or may name a codefendant, whose appearance shouldn't start my client's clock. Here the line counts as my client's, and gets a warning. So does an indictment or an arraignment with text after it, and `arraignment: Roe` excludes its day, which makes the deadline a day later.
+- **Should `with findings: none` be refused?** Here any word or number is findings, even `none` or `# still to come`, so the continuance is excluded with no warning. The text is shown in the list of periods. The alternative is to refuse some such words, though no list would have them all.
+- **Can a deadline be final as of a day that hasn't come?** Here it can. With a later `--as-of`, a ruling that's only expected closes its period, and the date is copied with no mark. The alternative is to mark it provisional until that ruling's day.
+- **Should an unlikely year get a warning?** A continuance through 2062 for 2026, or an exam ordered in 2025 for 2026, gives a later deadline that's final, with no warning. A warning would need a length of period that's too long to believe.
+- **Should a failed copy be shown in the report?** Here it's told once the pager is quit, so a paste while the pager is open gives whatever was on the clipboard before. The alternative is a line under the headline.
 
 ## Rules that must always hold
 1. No day is excluded twice: merged excludable periods never overlap.
@@ -18,7 +22,7 @@
 7. A line that can't be understood is never skipped: I get its number and no deadline.
 
 ## Other rules that a user would notice
-- An event that's dated after today, or after `--as-of`, is refused, so that an expected ruling or a mistyped year can't close a period. A continuance may run past that day.
+- An event that's dated after the as-of day, which is today unless `--as-of` gives another, is refused, so that an expected ruling or a mistyped year can't close a period. A continuance may run past that day.
 - A continuance can't begin before the day of its order. Findings with no visible letter or digit are refused.
 - An event's line is read as it looks. No-break and other spaces are plain spaces, invisible characters such as a soft hyphen are dropped, and an accent can be typed either way.
 - A docket has one indictment or information. A superseding one doesn't restart the clock, and a second such line is refused. Retrials, and the limit on transport time in § 3161(h)(1)(F), aren't modeled.

@@ -47,7 +47,7 @@ A motion, exam or delay that hasn't ended is **open**. It's excluded through tod
 **Reading the docket**
 - No line is skipped. Each one that isn't blank or a comment becomes one event, or the docket is refused at the first line that can't be understood. What a line means, and which lines can be understood, is only tested.
 - Those events are refused exactly when one is dated after the as-of day, repeats one that can only happen once, or submits or ends a matter that hasn't begun by then, or ends it before it was submitted. The refusal has the line of such an event.
-- Otherwise there's a deadline, unless the clock hasn't started or the limit isn't reached by the end of the year 9999.
+- Otherwise there's a deadline, unless the clock hasn't started or the limit isn't reached by the end of the year 9999. That the command adds no refusal of its own to a docket that it has read is only tested.
 
 **The count,** given the events as they were read
 - The clock starts on the first day by which there has been both an indictment and an appearance.
@@ -58,7 +58,7 @@ A motion, exam or delay that hasn't ended is **open**. It's excluded through tod
 
 **What you get**
 - The report, and whatever is copied, come from one count: that of the file you named, with your limit and as-of day. Without `--as-of`, finding today's date is only tested.
-- What's copied is the deadline alone if it's final. If it's provisional, it begins with the deadline and ends with `(provisional)`. A run that succeeds has tried to copy it, except under `--no-copy`, which never does.
+- What's copied is the deadline alone if it's final. If it's provisional, it begins with the deadline and ends with `(provisional)`. A run that succeeds has tried to copy it, except under `--no-copy`, which never does. A message on the copy is printed even if the report fails. Its words, and that a closed pipe doesn't end the command first, are only tested.
 - The report begins with its headline, which runs from `PROVISIONAL` or `Final`, whichever is true, to the deadline's date. A whole report ends with `<- PROVISIONAL deadline` or `<- deadline` to match. The rest of its text is only tested, including that the warnings are printed and that nothing else calls a provisional deadline final.
 
 These proofs don't rule out a crash, and they take the writing of a date in words on trust.
@@ -67,5 +67,5 @@ These proofs don't rule out a crash, and they take the writing of a date in word
 
 **Only tested,** besides what's named above: reading the options, writing out dates, the other warnings, the messages and exit codes, and getting the text to the pager and the clipboard (with stand-ins for both).
 - On generated dockets, the report and the clipboard are compared with a separate, slow count.
-- A fault that's planted in a generated docket has to give its line and no deadline. Each form of line is also tried with a character or a word lost or added at each place before its colon.
+- A fault that's planted in a generated docket has to give its line and no deadline. Each form of line is also tried with a character or a word lost or added at each place before its colon, and with spaces, accents and invisible characters that don't change how it looks.
 - Each date from 1970 through 2100 is compared with a calendar that's kept by hand.
