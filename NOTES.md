@@ -1,12 +1,6 @@
 # Notes
 
 ## Open questions about the spec
-- **Which statute?** The spec names none. Its events are those of the federal Speedy Trial Act, 18 U.S.C. § 3161, so the program follows that, with a limit of 70 days. No lawyer has reviewed this reading.
-- **Does a deadline on a weekend or a holiday move?** Fed. R. Crim. P. 45(a) may carry it to the next court day, but the spec says that the counted days total exactly the limit. So it doesn't move.
-- **Does a period that begins the day after the last counted day extend the deadline?** Some courts would allow a trial during it. Here the deadline is always the last counted day, which is the earlier answer.
-- **Is a continuance "open" until its last day has passed?** Here it isn't, since the order fixes its end. A period is open when the docket doesn't say when it ends.
-- **Are the days on which a motion is filed and decided both excluded?** The circuits have differed. Here both are, as are the first and last days of every other period.
-- **Should `first appearance: Roe` be refused?** The text may be a harmless remark, or may name a codefendant, whose appearance shouldn't start my client's clock. Here the line counts as my client's, and gets a warning. So does an indictment or an arraignment with text after it, and `arraignment: Roe` excludes its day, which makes the deadline a day later.
 - **Should `with findings: none` be refused?** Here any word or number is findings, even `none` or `# still to come`, so the continuance is excluded with no warning. The text is shown in the list of periods. The alternative is to refuse some such words, though no list would have them all.
 - **Can a deadline be final as of a day that hasn't come?** Here it can. With a later `--as-of`, a ruling that's only expected closes its period, and the date is copied with no mark. The alternative is to mark it provisional until that ruling's day.
 - **Should an unlikely year get a warning?** A continuance through 2062 for 2026, or an exam ordered in 2025 for 2026, gives a later deadline that's final, with no warning. A warning would need a length of period that's too long to believe.
@@ -22,6 +16,11 @@
 7. A line that can't be understood is never skipped: I get its number and no deadline.
 
 ## Other rules that a user would notice
+- The federal Speedy Trial Act, 18 U.S.C. § 3161, applies, with its limit of 70 days.
+- The first and last days of every period are both excluded.
+- A continuance has a fixed end, so it isn't open, even while it's still running.
+- The deadline stays the last counted day, also on a weekend or a holiday, or when a period begins the next day.
+- `first appearance: Roe` counts as my client's, with a warning. So does an indictment, an information or an arraignment with text after it, and `arraignment: Roe` excludes its day.
 - An event that's dated after the as-of day, which is today unless `--as-of` gives another, is refused, so that an expected ruling or a mistyped year can't close a period. A continuance may run past that day.
 - A continuance can't begin before the day of its order. Findings with no visible letter or digit are refused.
 - An event's line is read as it looks. No-break and other spaces are plain spaces, invisible characters such as a soft hyphen are dropped, and an accent can be typed either way.

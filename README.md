@@ -1,6 +1,6 @@
 # Speedy trial clock
 
-Works out the last day on which a defendant can be brought to trial under the federal Speedy Trial Act, 18 U.S.C. § 3161, from a text file of docket events. It shows the deadline, any warnings and a day-by-day ledger in your pager, and copies the deadline to the clipboard. It does the arithmetic: whether a delay is reasonable, or findings are enough, is for you to judge. NOTES.md lists where it had to choose a reading of the law.
+Works out the last day on which a defendant can be brought to trial under the federal Speedy Trial Act, 18 U.S.C. § 3161, from a text file of docket events. It shows the deadline, any warnings and a day-by-day ledger in your pager, and copies the deadline to the clipboard. It does the arithmetic: whether a delay is reasonable, or findings are enough, is for you to judge. NOTES.md lists the readings of the law that it follows.
 
 ## Running it
     stet build -o tmp/speedy-trial
