@@ -15,6 +15,10 @@ fn run_without_copy(arguments: Str, has_terminal: Bool = false) -> CommandResult
   run_command("{arguments} --no-copy", has_terminal: has_terminal)
 }
 
+fn set_clock(moment: Str) {
+  move_clock((time.parse(moment) else panic("a bad time")) - Clock.now())
+}
+
 fn refusal(exit_code: Int, message: Str) -> CommandResult {
   CommandResult { exit_code, stderr: "speedy-trial: {message}\n" }
 }
@@ -46,7 +50,7 @@ test "the report says how much time is left" with scenarios {
 test "today is the date where the user is" with scenarios {
   (rule, today) = each(("TZ=UTC", "2026-04-02"), ("TZ=PST8", "2026-04-01"))
   with_docket(started, [rule], () => {
-    move_clock((time.parse("2026-04-02T03:00:00Z") else panic("a bad time")) - Clock.now())
+    set_clock("2026-04-02T03:00:00Z")
     expect run_command("docket").stdout.contains("As of {today}:")
   })
 }
@@ -131,6 +135,22 @@ test "the deadline is copied, with its mark if it's provisional" with scenarios 
     expect outcome.exit_code == 0
     expect outcome.stderr == "speedy-trial: copied to the clipboard: {expected}\n"
     expect Exec.stdin_of(0) == expected
+  })
+}
+
+test "a ruling that's only expected doesn't make the deadline final" with scenarios {
+  motion = "2026-04-01 motion filed: suppress\n2027-01-19 motion decided: suppress\n"
+  with_docket(started + motion, ["DISPLAY=:0"], () => {
+    Exec.only_scripts = true
+    Exec.register("xclip", Script { steps: [:read_to_end] })
+    set_clock("2027-01-07T12:00:00Z")
+    report = run_command("docket --as-of 2027-02-01").stdout
+    expect report.starts_with("PROVISIONAL deadline: Monday, March 8, 2027\n")
+    expect report.contains(
+      "\n  Line 4: 2027-01-19 is still to come, so the deadline is provisional.\n"
+    )
+    expect report.ends_with("<- PROVISIONAL deadline\n")
+    expect Exec.stdin_of(0) == "March 8, 2027 (provisional)"
   })
 }
 
