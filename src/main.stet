@@ -32,7 +32,15 @@ claim never uses Stdout except [show, cli.read, cli.report]
 
 // This is the count of the file that the command line names, with its limit and its as-of day.
 spec fn was_asked_for(clock: TrialClock) -> Bool {
-  any cli.read<Options>(_, _, _, _, _) returned options { is_count_for(options, clock) }
+  is_marked_if_expected(clock)
+    and any cli.read<Options>(_, _, _, _, _) returned options { is_count_for(options, clock) }
+}
+
+// Whatever the as-of day is, a final deadline rests on nothing that has yet to happen.
+spec fn is_marked_if_expected(clock: TrialClock) -> Bool {
+  any today returned day {
+    clock.deadline.is_provisional or every entry in clock.docket.entries { entry.day <= day }
+  }
 }
 
 spec fn is_count_for(options: Options, clock: TrialClock) -> Bool {

@@ -154,6 +154,72 @@ test "a ruling that's only expected doesn't make the deadline final" with scenar
   })
 }
 
+type Nearby = Int where -1 <= it <= 1
+
+fn warnings_in(report: Str) -> List<Text> {
+  (_, some(rest)) = report.cut_text("\nWarnings\n") else return []
+  rest.cut_text("\n\n").0.lines().map(line => "{line.trim()}")
+}
+
+// The report from its list of periods on, with no mark on the deadline.
+fn count_in(report: Str) -> Text {
+  (_, some(rest)) = report.cut_text("\nExcludable periods\n") else panic("there's an arraignment")
+  rest.replace("PROVISIONAL ", "")
+}
+
+test "any line that's dated after today marks the deadline, and leaves the count alone" (
+  case: Case,
+  quiet_days: Offset,
+  pick: Offset,
+  nearby: Nearby,
+) with scenarios {
+  as_of = case.latest() + quiet_days
+  days = case.events().map(event => event.0)
+  today = days[pick % days.size] + nearby
+  var to_come = List<Text>()
+  for at, day in days {
+    if day > today {
+      to_come.push("Line {at + 1}: {date(day)} is still to come, so the deadline is provisional.")
+    }
+  }
+
+  is_final = to_come.is_empty() and not case.items.any(item => item.is_open())
+  written = case.expected_deadline(70, as_of)
+  with_docket(case.lines().join("\n"), ["DISPLAY=:0"], () => {
+    Exec.only_scripts = true
+    Exec.register("xclip", Script { steps: [:read_to_end] })
+    set_clock("{date(today)}T12:00:00Z")
+    report = run_command("docket --as-of {date(as_of)}").stdout
+    expect report.starts_with(if is_final { "Final" } else { "PROVISIONAL" })
+    expect report.lower_ascii().contains("final") == is_final
+    expect report.ends_with(if is_final { "<- deadline\n" } else { "<- PROVISIONAL deadline\n" })
+    expect Exec.stdin_of(0) == if is_final { written } else { "{written} (provisional)" }
+
+    set_clock("{date(as_of)}T12:00:00Z")
+    in_due_course = run_without_copy("docket").stdout
+    expect warnings_in(report) == to_come + warnings_in(in_due_course)
+    expect report.lines()[1..3] == in_due_course.lines()[1..3]
+    expect count_in(report) == count_in(in_due_course)
+  })
+}
+
+test "with --as-of, today is where the user is, or in UTC if that can't be told" with scenarios {
+  (rule, now, mark) = each(
+    ("TZ=UTC", "2026-03-08T23:59:00Z", "PROVISIONAL"),
+    ("TZ=UTC", "2026-03-09T00:00:00Z", "Final"),
+    ("TZ=PST8", "2026-03-09T07:59:00Z", "PROVISIONAL"),
+    ("TZ=JST-9", "2026-03-08T15:00:00Z", "Final"),
+    ("TZ=Nowhere/Town", "2026-03-08T23:59:00Z", "PROVISIONAL"),
+    ("TZ=Nowhere/Town", "2026-03-09T00:00:00Z", "Final"),
+  )
+
+  with_docket(started, [rule], () => {
+    set_clock(now)
+    outcome = run_without_copy("docket --as-of 2026-04-01")
+    expect outcome.exit_code == 0 and outcome.stdout.starts_with(mark)
+  })
+}
+
 test "what's copied and shown is the slow count for that file, day and limit" (
   case: Case,
   limit: SmallLimit,
