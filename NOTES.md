@@ -2,7 +2,6 @@
 
 ## Open questions about the spec
 - **Should `with findings: none` be refused?** Here any word or number is findings, even `none` or `# still to come`, so the continuance is excluded with no warning. The text is shown in the list of periods. The alternative is to refuse some such words, though no list would have them all.
-- **Can a deadline be final as of a day that hasn't come?** Here it can. With a later `--as-of`, a ruling that's only expected closes its period, and the date is copied with no mark. The alternative is to mark it provisional until that ruling's day.
 - **Should an unlikely year get a warning?** A continuance through 2062 for 2026, or an exam ordered in 2025 for 2026, gives a later deadline that's final, with no warning. A warning would need a length of period that's too long to believe.
 - **Should a failed copy be shown in the report?** Here it's told once the pager is quit, so a paste while the pager is open gives whatever was on the clipboard before. The alternative is a line under the headline.
 
@@ -14,6 +13,7 @@
 5. While any excludable period is open, the deadline is marked provisional, on the screen and on the clipboard, and is never presented as final.
 6. A continuance without the judge's findings never costs my client a day.
 7. A line that can't be understood is never skipped: I get its number and no deadline.
+8. A deadline from a docket with a line dated after today is never presented as final, on the screen or the clipboard.
 
 ## Other rules that a user would notice
 - The federal Speedy Trial Act, 18 U.S.C. § 3161, applies, with its limit of 70 days.
@@ -21,7 +21,9 @@
 - A continuance has a fixed end, so it isn't open, even while it's still running.
 - The deadline stays the last counted day, also on a weekend or a holiday, or when a period begins the next day.
 - `first appearance: Roe` counts as my client's, with a warning. So does an indictment, an information or an arraignment with text after it, and `arraignment: Roe` excludes its day.
-- An event that's dated after the as-of day, which is today unless `--as-of` gives another, is refused, so that an expected ruling or a mistyped year can't close a period. A continuance may run past that day.
+- An event that's dated after the as-of day, which is today unless `--as-of` gives another, is refused. A continuance may run past that day.
+- Any line that's dated after today makes the deadline provisional, even one that excludes nothing. Only the date that begins the line matters, and the count is the same on whatever day it's made.
+- If the time zone can't be read, the command needs `--as-of`, and today is the date in UTC.
 - A continuance can't begin before the day of its order. Findings with no visible letter or digit are refused.
 - An event's line is read as it looks. No-break and other spaces are plain spaces, invisible characters such as a soft hyphen are dropped, and an accent can be typed either way.
 - A docket has one indictment or information. A superseding one doesn't restart the clock, and a second such line is refused. Retrials, and the limit on transport time in § 3161(h)(1)(F), aren't modeled.

@@ -12,7 +12,7 @@ The report begins:
     The clock started on 2026-03-09. To the deadline: 70 days counted, 128 excluded.
     As of 2026-09-01: 48 days counted, 22 left.
 
-and the clipboard gets `September 23, 2026 (provisional)`. Once nothing is open, it gets just the date.
+and the clipboard gets `September 23, 2026 (provisional)`. Once nothing is open or dated after today, it gets just the date.
 
 | Option | |
 |-|-|
@@ -41,7 +41,9 @@ NAME ties a matter's lines together, so spell it the same on each, capitals incl
 
 An indictment, information, first appearance or arraignment takes no name, and is always your client's. Text after a colon on such a line is ignored, with a warning, so keep a codefendant's appearance in a comment. Text after `without findings:` is ignored too.
 
-A motion, exam or delay that hasn't ended is **open**. It's excluded through today, or its 30th day under advisement if that's earlier, and the deadline is provisional.
+A motion, exam or delay that hasn't ended is **open**. It's excluded through the as-of day, or its 30th day under advisement if that's earlier, and the deadline is provisional.
+
+To try a ruling that you expect, enter it and give a later `--as-of`. Each line that's dated after today gets a warning, and makes the deadline provisional.
 
 ## What's proved
 **Reading the docket**
@@ -53,11 +55,11 @@ A motion, exam or delay that hasn't ended is **open**. It's excluded through tod
 - The clock starts on the first day by which there has been both an indictment and an appearance.
 - The merged periods never overlap, and cover exactly the days that some event excludes.
 - Each day after the start, through the deadline, is in the count once, as counted or as excluded. The counted days total exactly the limit, and the deadline is the last of them.
-- A continuance without findings excludes nothing. Two accepted dockets that differ only in such continuances, or in the order of their lines, have the same deadline for the same as-of day and limit.
-- The deadline is provisional exactly when something is open, and the list of warnings has one for each open matter.
+- A continuance without findings excludes nothing. Two accepted dockets that differ only in such continuances, or in the order of their lines, have their deadline on the same date for the same as-of day and limit, whatever today is.
+- The deadline is provisional exactly when something is open or a line is dated after today. The list of warnings has one for each open matter and each such line.
 
 **What you get**
-- The report, and whatever is copied, come from one count: that of the file you named, with your limit and as-of day. Without `--as-of`, finding today's date is only tested.
+- The report, and whatever is copied, come from one count: that of the file you named, with your limit and as-of day. They're provisional if a line is dated after today, whatever `--as-of` says. Finding today's date is only tested.
 - What's copied is the deadline alone if it's final. If it's provisional, it begins with the deadline and ends with `(provisional)`. A run that succeeds has tried to copy it, except under `--no-copy`, which never does. A message on the copy is printed even if the report fails. Its words, and that a closed pipe doesn't end the command first, are only tested.
 - The report begins with its headline, which runs from `PROVISIONAL` or `Final`, whichever is true, to the deadline's date. A whole report ends with `<- PROVISIONAL deadline` or `<- deadline` to match. The rest of its text is only tested, including that the warnings are printed and that nothing else calls a provisional deadline final.
 

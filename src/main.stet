@@ -19,7 +19,7 @@ import ./trial_clock { TrialClock }
 
 // Nothing reaches the clipboard but the deadline that was asked for, marked if it's provisional.
 claim before user.any_copy(text) {
-  any count(_, _, _) returned clock {
+  any count returned clock {
     was_asked_for(clock) and text == report.for_filing(clock.deadline)
   }
 }
@@ -38,18 +38,15 @@ spec fn was_asked_for(clock: TrialClock) -> Bool {
 
 // Whatever the as-of day is, a final deadline rests on nothing that has yet to happen.
 spec fn is_marked_if_expected(clock: TrialClock) -> Bool {
-  any today returned day {
-    clock.deadline.is_provisional or every entry in clock.docket.entries { entry.day <= day }
+  any find_today returned today {
+    clock.deadline.is_provisional or every entry in clock.docket.entries { entry.day <= today }
   }
 }
 
 spec fn is_count_for(options: Options, clock: TrialClock) -> Bool {
   clock.limit == options.limit
-    and (if options.as_of is some(date) {
-      clock.docket.as_of == date.day_number()
-    } else {
-      any today() returned day { clock.docket.as_of == day }
-    })
+    and (any find_today returned today { clock.today == today })
+    and clock.docket.as_of == (options.as_of?.day_number() else clock.today)
     and any io.read(path, _) returned bytes {
       path == options.docket.path()
         and bytes.utf8() is some(text)
@@ -88,23 +85,26 @@ fn not_utf8(docket: [u8]) -> Failure {
   }
 }
 
-fn today() -> Day {
+fn find_today(has_as_of: Bool) -> Day {
   here = zone.local(system.time_zone()) catch e {
+    // UTC may be a day off. That can't move a count whose as-of day was given.
+    if has_as_of { return time.date(Clock.now()).day_number() }
     fail Failure { exit: :cannot_start, message: "{e}. Give today's date with --as-of" }
   }
 
   here.to_local(Clock.now()).date.day_number()
 }
 
-fn count(text: Str, as_of: Day, limit: ledger.Limit) -> TrialClock {
+fn count(text: Str, as_of: Day, limit: ledger.Limit, today: Day) -> TrialClock {
   claim if succeeds {
     entries.parse(text) returns listed
       and result.docket.entries == listed
       and result.docket.as_of == as_of
       and result.limit == limit
+      and result.today == today
   }
 
-  TrialClock(Docket(entries.parse(text), as_of), limit) catch e {
+  TrialClock(Docket(entries.parse(text), as_of), limit, today) catch e {
     message: Text = match e {
       entries.Mistake(mistake) => "line {mistake.line}: {mistake.message}"
       statute.NotStarted(reason) => "the clock hasn't started: {reason.message}"
@@ -155,8 +155,9 @@ fn run(options: Options) {
   }
 
   text = bytes.utf8() else fail not_utf8(bytes)
-  as_of = if options.as_of is some(date) { date.day_number() } else { today() }
-  clock = count(text, as_of, options.limit)
+  today = find_today(has_as_of: options.as_of is not none)
+  as_of = options.as_of?.day_number() else today
+  clock = count(text, as_of, options.limit, today)
   if options.no_copy { return show(clock) }
 
   // The copy comes first, so that it can be pasted while the pager is open. The word on it comes

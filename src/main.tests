@@ -231,6 +231,7 @@ test "what's copied and shown is the slow count for that file, day and limit" (
   with_docket(case.lines().join("\n"), ["DISPLAY=:0"], () => {
     Exec.only_scripts = true
     Exec.register("xclip", Script { steps: [:read_to_end] })
+    set_clock("{date(today)}T12:00:00Z")
     outcome = run_command("docket --as-of {date(today)} --limit {limit}")
     expect outcome.exit_code == 0 and Exec.calls.size == 1
     expect Exec.stdin_of(0) == if is_open { "{written} (provisional)" } else { written }

@@ -20,7 +20,8 @@ test "the report agrees with a slow count" (
 ) {
   today = case.latest() + quiet_days
   text = (if is_reversed { case.lines().reversed() } else { case.lines() }).join("\n") + "\n"
-  clock = TrialClock(Docket(entries.parse(text), date(today).day_number()), limit)
+  as_of = date(today).day_number()
+  clock = TrialClock(Docket(entries.parse(text), as_of), limit, today: as_of)
   var bytes = List<u8>()
   write(clock, piece => bytes.extend(piece))
   report = bytes.utf8_lossy()

@@ -13,6 +13,7 @@ pub data Deadline { day: Day, is_provisional: Bool }
 pub type TrialClock {
   pub readonly docket: Docket,
   pub readonly limit: Limit,
+  pub readonly today: Day,  // the real date, which may be before or after the docket's as-of day
   pub readonly start: Day,
   pub readonly exclusions: List<Exclusion>,
   pub readonly merged: List<Period>,
@@ -41,8 +42,10 @@ pub type TrialClock {
     and not is_excluded(@docket, @deadline.day)
   claim days_run(@docket, @start, @deadline.day) == @limit
 
-  // The deadline is provisional just when something on the docket began and hasn't ended.
-  claim @deadline.is_provisional == any entry in @docket.entries { is_unfinished(@docket, entry) }
+  // The deadline is provisional just when something on the docket began and hasn't ended, or is
+  // still to come.
+  claim @deadline.is_provisional
+    == any entry in @docket.entries { is_unfinished(@docket, entry) or entry.day > @today }
 
 spec fn is_excluded(docket: Docket, day: Int) -> Bool {
   any entry in docket.entries { excludes(docket, entry, day) }
@@ -56,14 +59,14 @@ spec fn days_run(docket: Docket, start: Int, last: Int) -> Int {
   days_run(docket, start, last - 1) + if is_excluded(docket, last) { 0 } else { 1 }
 }
 
-pub fn TrialClock.new(take docket: Docket, limit: Limit) -> TrialClock {
+pub fn TrialClock.new(take docket: Docket, limit: Limit, today: Day) -> TrialClock {
   // There's a deadline whenever the clock has started and the limit is reached by the year 9999.
   claim succeeds == any day: Day {
     statute.is_start(old docket, day) and days_run(old docket, day, calendar.last_day) >= limit
   }
 
   claim if succeeds {
-    identical(result.docket, old docket) and result.limit == limit
+    identical(result.docket, old docket) and result.limit == limit and result.today == today
   }
 
   start = statute.start(docket)
@@ -86,10 +89,11 @@ pub fn TrialClock.new(take docket: Docket, limit: Limit) -> TrialClock {
   proof merging_keeps_the_count(docket, merged, start, rows[rows.size - 1].day)
   deadline = Deadline {
     day: rows[rows.size - 1].day,
-    is_provisional: exclusions.any(exclusion => exclusion.is_open),
+    is_provisional: exclusions.any(exclusion => exclusion.is_open)
+      or docket.entries.any(entry => entry.day > today),
   }
 
-  TrialClock { docket, limit, start, exclusions, merged, rows, deadline }
+  TrialClock { docket, limit, today, start, exclusions, merged, rows, deadline }
 }
 
 // Apart from continuances without findings, each event on `other` is on some line of `docket`.
@@ -100,11 +104,17 @@ spec fn has_events_of(docket: Docket, other: Docket) -> Bool {
   }
 }
 
-// A continuance without findings never costs the client a day, and nor does the order of the lines.
+spec fn looks_ahead(clock: TrialClock) -> Bool {
+  any entry in clock.docket.entries { entry.day > clock.today }
+}
+
+// A continuance without findings never costs the client a day, and nor does the order of the lines,
+// or the day on which the count is made.
 pub proof fn same_events_give_the_same_deadline(a: TrialClock, b: TrialClock) {
   require has_events_of(a.docket, b.docket) and has_events_of(b.docket, a.docket)
   require a.docket.as_of == b.docket.as_of and a.limit == b.limit
-  claim a.deadline == b.deadline
+  claim a.deadline.day == b.deadline.day
+  claim if looks_ahead(a) == looks_ahead(b) { a.deadline == b.deadline }
 
   prove a.start == b.start
 

@@ -1,8 +1,8 @@
-import ./samples { day, docket_of }
+import ./samples { clock_of, day }
 
 // With no exclusions, day 70 of this case is May 18.
 fn deadline_with(lines: [Str]) -> Deadline {
-  TrialClock(docket_of(["2026-03-02 indictment", "2026-03-09 arraignment"] + lines), 70).deadline
+  clock_of(["2026-03-02 indictment", "2026-03-09 arraignment"] + lines).deadline
 }
 
 fn final(date: Str) -> Deadline { Deadline { day: day(date), is_provisional: false } }

@@ -4,14 +4,35 @@ import ./entries { Entry, Event, Subject }
 import ./statute { Exclusion, advisement_days, is_unfinished }
 import ./trial_clock { TrialClock }
 
-// Open periods come first, since they're why a deadline is provisional.
 pub fn list(clock: TrialClock) -> List<Text> {
-  // Each matter that hasn't ended is pointed out, by its line.
+  // Each line that makes the deadline provisional is pointed out.
+  claim names_each_open_matter(result, clock)
   claim every entry in clock.docket.entries {
+    if entry.day > clock.today { result.has(still_to_come(entry)) }
+  }
+
+  lines_to_come(clock) + notes_on_count(clock)
+}
+
+spec fn names_each_open_matter(warnings: [Text], clock: TrialClock) -> Bool {
+  every entry in clock.docket.entries {
     if is_unfinished(clock.docket, entry) and entry.event is :began(subject) {
-      any warning in result { warning.starts_with(still_open(entry.line, subject)) }
+      any warning in warnings { warning.starts_with(still_open(entry.line, subject)) }
     }
   }
+}
+
+fn lines_to_come(clock: TrialClock) -> List<Text> {
+  clock.docket.entries.filter(entry => entry.day > clock.today).map(entry => still_to_come(entry))
+}
+
+fn still_to_come(entry: Entry) -> Text {
+  "Line {entry.line}: {iso(entry.day)} is still to come, so the deadline is provisional."
+}
+
+// Open periods come first, since they make a deadline provisional.
+fn notes_on_count(clock: TrialClock) -> List<Text> {
+  claim names_each_open_matter(result, clock)
 
   var found = List<Text>()
   for at, exclusion in clock.exclusions {

@@ -1,8 +1,8 @@
-import ./samples { day, docket_of }
+import ./samples { clock_of, day }
 
 // These lines come first, so they keep their numbers. With no exclusions, day 70 is Monday, May 18.
 fn warnings_for(lines: [Str], limit: Int = 70) -> List<Text> {
-  list(TrialClock(docket_of(lines + ["2026-03-02 indictment", "2026-03-09 arraignment"]), limit))
+  list(clock_of(lines + ["2026-03-02 indictment", "2026-03-09 arraignment"], limit))
 }
 
 expect warnings_for([]) == []
@@ -60,14 +60,11 @@ test "a deadline on a Saturday or a Sunday is pointed out" {
 }
 
 test "text after an event that takes no name is pointed out, and the line still counts" {
-  clock = TrialClock(
-    docket_of([
-      "2026-03-02 information: superseding",
-      "2026-03-03 first appearance: Roe",
-      "2026-03-09 arraignment:  not guilty: all counts",
-    ]),
-    70,
-  )
+  clock = clock_of([
+    "2026-03-02 information: superseding",
+    "2026-03-03 first appearance: Roe",
+    "2026-03-09 arraignment:  not guilty: all counts",
+  ])
 
   expect clock.start == day("2026-03-03")
   expect list(clock) == [
