@@ -70,6 +70,21 @@ test "a docket that can't be counted gives a reason and no deadline" with scenar
   })
 }
 
+test "findings of \"none\" are refused, and don't cost the client days" with scenarios {
+  order =
+    "2026-03-02 indictment\n2026-03-02 first appearance\n2026-03-04 continuance through 2026-04-30"
+  with_docket("{order} with findings: none", [], () => {
+    expect run_command("docket") == refusal(
+      1,
+      "line 3: that says there are no findings. If the judge made none, write \"without findings\"",
+    )
+
+    write_file("docket", "{order} without findings")
+    expect run_command("docket").stdout
+      .starts_with("Final deadline on this docket: Monday, May 11, 2026\n")
+  })
+}
+
 test "a line that isn't UTF-8 is refused by its number" with scenarios {
   section_sign: [u8; 1] = [0xa7]  // as Windows-1252 has it
   (before, after) = each(("2026-04-01 motion filed: ", " 3161\n# Peña"), ("# Peña", ""), ("", "\n"))
