@@ -94,6 +94,53 @@ test "no space, mark, symbol or invisible character makes findings, or spoils re
   }
 }
 
+const ways_to_say_none: [Str; 5] = ["none", "no", "na", "tbd", "nofindings"]
+const padding: [Str; 12] = ["", "", " ", ".", "/", "(", ":", "#", "_", "—", "\u{a0}", "\u{3164}"]
+
+type Padding = Int where 0 <= it < padding.size
+data Spelling { before: Padding, is_capital: Bool, after: Padding }
+
+// Writes a word in any mix of capitals, with what isn't a letter or a digit around its letters.
+fn spelled(word: Str, spellings: [Spelling]) -> Text {
+  var text = ""
+  for at, c in word.char_list() {
+    how = spellings[at]
+    letter = if how.is_capital { unicode.upper_char(c) } else { c }
+    text += "{padding[how.before]}{letter}{padding[how.after]}"
+  }
+
+  text
+}
+
+test "no way of writing that there are none makes findings" (spellings: [Spelling; 10]) {
+  for word in ways_to_say_none {
+    for dates in ["through 1970-01-09", "from 1970-01-05 through 1970-01-09"] {
+      (order, text) = ("1970-01-03 continuance {dates}", spelled(word, spellings))
+      said = complaint("\n{order} with findings: {text}")
+      expect said.starts_with("2: ") and said.ends_with("write \"without findings\"")
+      expect complaint("{order} without findings: {text}") == "accepted"
+    }
+  }
+}
+
+test "one letter or digit more makes other words, which are findings" (spellings: [Spelling; 11]) {
+  for word in ways_to_say_none {
+    for at in 0..=word.size {
+      for extra in ["s", "4", "é", "案"] {
+        expect has_findings(spelled("{word[..at]}{extra}{word[at..]}", spellings))
+      }
+    }
+  }
+}
+
+test "only the whole of the findings can say that there are none" {
+  // Text that's pasted from a PDF may have one character for "fi".
+  expect not has_findings(each("None.", "N/A", "(no findings)", "T.B.D.", "no \u{fb01}ndings"))
+  expect has_findings(
+    each("no time to prepare", "none of the experts is free", "No. 41", "n", "non")
+  )
+}
+
 test "findings can be in any script, or just a docket number" {
   expect has_findings(each("complex case", "(h)(7)", "#41", "§ 3161", "é", "案情复杂"))
 }
