@@ -1,7 +1,6 @@
 # Notes
 
 ## Open questions about the spec
-- **Should `with findings: none` be refused?** Here any word or number is findings, even `none` or `# still to come`, so the continuance is excluded with no warning. The text is shown in the list of periods. The alternative is to refuse some such words, though no list would have them all.
 - **Should an unlikely year get a warning?** A continuance through 2062 for 2026, or an exam ordered in 2025 for 2026, gives a later deadline that's final, with no warning. A warning would need a length of period that's too long to believe.
 - **Should a failed copy be shown in the report?** Here it's told once the pager is quit, so a paste while the pager is open gives whatever was on the clipboard before. The alternative is a line under the headline.
 

@@ -39,6 +39,8 @@ Each line is a date, as YYYY-MM-DD, and an event, as in `2026-03-20 motion filed
 
 NAME ties a matter's lines together, so spell it the same on each, capitals included, and give each motion, exam or delay its own. One of each kind can go without a name.
 
+Findings are refused if their letters and digits alone, ignoring capitals, spell just `none`, `no`, `na`, `tbd` or `nofindings`, as `None.`, `N/A` and `(no findings)` do. Write `without findings` instead. Any other words are taken as findings, even `none given`.
+
 An indictment, information, first appearance or arraignment takes no name, and is always your client's. Text after a colon on such a line is ignored, with a warning, so keep a codefendant's appearance in a comment. Text after `without findings:` is ignored too.
 
 A motion, exam or delay that hasn't ended is **open**. It's excluded through the as-of day, or its 30th day under advisement if that's earlier, and the deadline is provisional.
@@ -65,9 +67,10 @@ To try a ruling that you expect, enter it and give a later `--as-of`. Each line 
 
 These proofs don't rule out a crash, and they take the writing of a date in words on trust.
 
-**Checked on every run:** the file is UTF-8, a continuance doesn't end before it begins, its findings have a visible letter or digit, and the limit is at least 1.
+**Checked on every run:** the file is UTF-8, a continuance doesn't end before it begins, its findings have a visible letter or digit and aren't one of the five refused words, and the limit is at least 1.
 
 **Only tested,** besides what's named above: reading the options, writing out dates, the other warnings, the messages and exit codes, and getting the text to the pager and the clipboard (with stand-ins for both).
 - On generated dockets, the report and the clipboard are compared with a separate, slow count.
 - A fault that's planted in a generated docket has to give its line and no deadline. Each form of line is also tried with a character or a word lost or added at each place before its colon, and with spaces, accents and invisible characters that don't change how it looks.
+- The five words that aren't findings are tried in generated capitals and punctuation, and with a letter or digit added.
 - Each date from 1970 through 2100 is compared with a calendar that's kept by hand.

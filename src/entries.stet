@@ -13,7 +13,13 @@ pub table Kind | noun: Str           | began: Str                | ended: Str {
 // The lines about one matter are tied together by its kind and name. The name may be empty.
 pub data Subject { kind: Kind, name: Text }
 
-type Findings = Text where it.chars.any(c => is_in_a_word(c))
+type Findings = Text where it.chars.any(c => is_in_a_word(c)) and not says_none(it)
+
+// Only the letters and digits matter, so that "N/A" is "na".
+fn says_none(findings: Str) -> Bool {
+  letters = unicode.split_where(findings, c => not is_in_a_word(c)).join("")
+  unicode.fold_full(letters) is "none" | "no" | "na" | "tbd" | "nofindings"
+}
 
 // A few letters, such as the Hangul filler, are invisible.
 fn is_in_a_word(c: Char) -> Bool {
@@ -149,10 +155,18 @@ fn continuance(first: Day, last: Day, stance: Str, text: Str) -> Event {
   }
 
   findings: Findings? = match stance {
-    "with" => Findings.of(text) else fail Unreadable { message: "give the findings after a colon" }
+    "with" => Findings.of(text) else fail Unreadable { message: advice_on_findings(text) }
     "without" => none
     else => fail Unreadable { message: continuance_forms }
   }
 
   :continuance(Continuance { period: Period { first, last }, findings })
+}
+
+fn advice_on_findings(refused: Str) -> Text {
+  if says_none(refused) {
+    "that says there are no findings. If the judge made none, write \"without findings\""
+  } else {
+    "give the findings after a colon"
+  }
 }
