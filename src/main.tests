@@ -276,6 +276,19 @@ test "a failed copy is reported even if the reader goes away, as head does" with
   })
 }
 
+const not_copied = "The deadline was NOT copied to the clipboard."
+
+test "a failed copy can be seen while the pager is open" with scenarios {
+  with_docket(doe, ["DISPLAY=:0"], () => {
+    Exec.only_scripts = true
+    Exec.register("xclip", Script { steps: [:read_to_end], code: 1 })
+    Exec.register("sh", Script { steps: [:read_to_end] })
+    expect run_command("docket --as-of 2026-09-01", has_terminal: true).exit_code == 0
+    expect Exec.stdin_of(Exec.calls.size - 1).lines()[..2]
+      == ["PROVISIONAL deadline: Wednesday, September 23, 2026", not_copied]
+  })
+}
+
 type Clipboard = working | broken | missing
 type Reader = file | closed_pipe | pager | pager_that_is_quit | failing_pager
 
