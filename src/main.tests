@@ -330,6 +330,29 @@ test "the user is told once whether the deadline was copied, however the report 
   })
 }
 
+test "the report's second line says that the copy failed, just when it was tried and failed"
+    with scenarios {
+  (clipboard, is_tried, is_paged) = (each(Clipboard.all), each(true, false), each(true, false))
+  docket = each(started, started + "2026-04-01 motion filed")
+  with_docket(docket, if clipboard is :missing { [] } else { ["DISPLAY=:0"] }, () => {
+    Exec.only_scripts = true
+    Exec.register("xclip", Script {
+      steps: [:read_to_end],
+      code: if clipboard is :broken { 1 } else { 0 },
+    })
+
+    Exec.register("sh", Script { steps: [:read_to_end] })
+    var expected = run_without_copy("docket").stdout.lines().map(line => "{line}")
+    expect not expected.any(line => line.contains("clipboard"))
+    if is_tried and clipboard is not :working { expected.insert(1, not_copied) }
+
+    outcome =
+      run_command(if is_tried { "docket" } else { "docket --no-copy" }, has_terminal: is_paged)
+    report = if is_paged { Exec.stdin_of(Exec.calls.size - 1) } else { outcome.stdout }
+    expect outcome.exit_code == 0 and report == expected.join("\n") + "\n"
+  })
+}
+
 test "the clipboard is left alone after a mistake, or on request" with scenarios {
   with_docket(doe, ["DISPLAY=:0"], () => {
     expect run_command("docket --as-of 2026-08-01").exit_code == 1

@@ -17,6 +17,11 @@ for copier in wl-copy xclip xsel; do
   chmod +x "$copier/$copier"
   DISPLAY=:0 WAYLAND_DISPLAY=wayland-0 PATH="$PWD/$copier" "$PROGRAM" docket --as-of 2026-06-01 > out
   [ "$(cat "$copier/copied")" = 'July 19, 2026 (provisional)' ] || fail "$copier got the wrong text"
+  if grep -q 'NOT copied' out; then fail "$copier worked, and the report says that it didn't"; fi
+
+  echo 'exit 1' >> "$copier/$copier"
+  DISPLAY=:0 WAYLAND_DISPLAY=wayland-0 PATH="$PWD/$copier" "$PROGRAM" docket --as-of 2026-06-01 > out
+  [ "$(sed -n 2p out)" = 'The deadline was NOT copied to the clipboard.' ] || fail "the report hides that $copier failed"
 done
 
 if grep -qi final out; then fail 'a provisional deadline was called final'; fi
