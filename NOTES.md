@@ -2,7 +2,6 @@
 
 ## Open questions about the spec
 - **Should an unlikely year get a warning?** A continuance through 2062 for 2026, or an exam ordered in 2025 for 2026, gives a later deadline that's final, with no warning. A warning would need a length of period that's too long to believe.
-- **Should a failed copy be shown in the report?** Here it's told once the pager is quit, so a paste while the pager is open gives whatever was on the clipboard before. The alternative is a line under the headline.
 
 ## Rules that must always hold
 1. No day is excluded twice: merged excludable periods never overlap.
@@ -13,6 +12,7 @@
 6. A continuance without the judge's findings never costs my client a day.
 7. A line that can't be understood is never skipped: I get its number and no deadline.
 8. A deadline from a docket with a line dated after today is never presented as final, on the screen or the clipboard.
+9. The report says that the copy failed exactly when it was tried and failed.
 
 ## Other rules that a user would notice
 - The federal Speedy Trial Act, 18 U.S.C. § 3161, applies, with its limit of 70 days.

@@ -12,7 +12,7 @@ The report begins:
     The clock started on 2026-03-09. To the deadline: 70 days counted, 128 excluded.
     As of 2026-09-01: 48 days counted, 22 left.
 
-and the clipboard gets `September 23, 2026 (provisional)`. Once nothing is open or dated after today, it gets just the date.
+and the clipboard gets `September 23, 2026 (provisional)`. Once nothing is open or dated after today, it gets just the date. If the copy fails, the report's second line is `The deadline was NOT copied to the clipboard.`
 
 | Option | |
 |-|-|
@@ -63,7 +63,7 @@ To try a ruling that you expect, enter it and give a later `--as-of`. Each line 
 **What you get**
 - The report, and whatever is copied, come from one count: that of the file you named, with your limit and as-of day. They're provisional if a line is dated after today, whatever `--as-of` says. Finding today's date is only tested.
 - What's copied is the deadline alone if it's final. If it's provisional, it begins with the deadline and ends with `(provisional)`. A run that succeeds has tried to copy it, except under `--no-copy`, which never does. A message on the copy is printed even if the report fails. Its words, and that a closed pipe doesn't end the command first, are only tested.
-- The report begins with its headline, which runs from `PROVISIONAL` or `Final`, whichever is true, to the deadline's date. A whole report ends with `<- PROVISIONAL deadline` or `<- deadline` to match. The rest of its text is only tested, including that the warnings are printed and that nothing else calls a provisional deadline final.
+- The report begins with its headline, which runs from `PROVISIONAL` or `Final`, whichever is true, to the deadline's date. A whole report ends with `<- PROVISIONAL deadline` or `<- deadline` to match. The line under the headline says that the deadline was NOT copied exactly when the copy was tried and failed. The rest of its text is only tested, including that the warnings are printed and that nothing else calls a provisional deadline final.
 
 These proofs don't rule out a crash, and they take the writing of a date in words on trust.
 

@@ -25,10 +25,14 @@ claim before user.any_copy(text) {
 }
 
 // The same goes for the report. Apart from it, only --help prints to standard output.
-claim before show(clock) { was_asked_for(clock) }
+claim before show(clock, _) { was_asked_for(clock) }
 claim never uses report.write except [show]
 claim never uses programs except [user.any_copy, user.any_pager]
 claim never uses Stdout except [show, cli.read, cli.report]
+
+// The report says that the copy failed exactly when it was tried and failed, so it's tried first.
+claim before show(_, copy_failed) { copy_failed == (user.any_copy returned false) }
+claim before user.any_copy(_) { not show called }
 
 // This is the count of the file that the command line names, with its limit and its as-of day.
 spec fn was_asked_for(clock: TrialClock) -> Bool {
@@ -115,14 +119,18 @@ fn count(text: Str, as_of: Day, limit: ledger.Limit, today: Day) -> TrialClock {
   }
 }
 
-fn show(clock: TrialClock) {
-  claim before report.write(shown, _) { identical(shown, clock) }
+fn show(clock: TrialClock, copy_failed: Bool) {
+  claim before report.write(shown, says_failed, _) {
+    identical(shown, clock) and says_failed == copy_failed
+  }
 
   // any_pager can print to a pipe too, but it ends the program on the spot if the pipe is closed.
   if Terminal.is_terminal(:output) {
-    user.any_pager(add => report.write(clock, add)) catch e { fail incomplete(:output_lost, "{e}") }
+    user.any_pager(add => report.write(clock, copy_failed, add)) catch e {
+      fail incomplete(:output_lost, "{e}")
+    }
   } else {
-    report.write(clock, piece => io.write_stdout(piece)) catch e {
+    report.write(clock, copy_failed, piece => io.write_stdout(piece)) catch e {
       fail incomplete(if e.reason is :closed { :reader_left } else { :output_lost }, "{e}")
     }
   }
@@ -132,11 +140,18 @@ fn incomplete(exit: Exit, reason: Str) -> Failure {
   Failure { exit, message: "the report is incomplete: {reason}" }
 }
 
-// Returns what to tell the user.
-fn copy_deadline(clock: TrialClock) -> Text {
+data CopyOutcome { has_failed: Bool, message: Text }
+
+fn copy_deadline(clock: TrialClock) -> CopyOutcome {
   text = report.for_filing(clock.deadline)
-  if user.any_copy(text) { return "copied to the clipboard: {text}" }
-  "couldn't reach the clipboard, so the deadline was NOT copied: {text}"
+  has_failed = not user.any_copy(text)
+  message = if has_failed {
+    "couldn't reach the clipboard, so the deadline was NOT copied: {text}"
+  } else {
+    "copied to the clipboard: {text}"
+  }
+
+  CopyOutcome { has_failed, message }
 }
 
 fn run(options: Options) {
@@ -147,7 +162,7 @@ fn run(options: Options) {
 
   // However the report ends, the user is told how the copy went.
   claim after copy_deadline(_) returned outcome {
-    any io.print_error(said) returned _ { said.ends_with(outcome) }
+    any io.print_error(said) returned _ { said.ends_with(outcome.message) }
   }
 
   bytes = io.read(options.docket.path()) catch e {
@@ -158,17 +173,18 @@ fn run(options: Options) {
   today = find_today(has_as_of: options.as_of is not none)
   as_of = options.as_of?.day_number() else today
   clock = count(text, as_of, options.limit, today)
-  if options.no_copy { return show(clock) }
+  if options.no_copy { return show(clock, copy_failed: false) }
 
-  // The copy comes first, so that it can be pasted while the pager is open. The word on it comes
-  // last, so that the pager doesn't scroll it away.
-  outcome = "speedy-trial: {copy_deadline(clock)}"
-  show(clock) catch failure {
-    io.print_error(outcome)
+  // The copy comes first, so that it can be pasted while the pager is open. The message on it
+  // comes last, so that the pager doesn't scroll it away.
+  outcome = copy_deadline(clock)
+  closing = "speedy-trial: {outcome.message}"
+  show(clock, outcome.has_failed) catch failure {
+    io.print_error(closing)
     fail failure
   }
 
-  io.print_error(outcome)
+  io.print_error(closing)
 }
 
 fn main() -> u8 {

@@ -6,6 +6,7 @@ import ./cases { Case, Offset, SmallLimit, date }
 const doe: [u8] = embed "../examples/doe.txt"
 const doe_report: [u8] = embed "../test/doe.out"
 const started = "2026-03-02 indictment\n2026-03-09 arraignment\n"
+const not_copied = "The deadline was NOT copied to the clipboard."
 
 fn with_docket(docket: [u8], settings: [Str] = [], scene: fn()) {
   scenarios.run(main, autostart: false, settings: settings, files: [("docket", docket)], scene)
@@ -258,9 +259,11 @@ test "what's copied and shown is the slow count for that file, day and limit" (
 }
 
 test "without a clipboard, the report is whole and the user is told" with scenarios {
+  whole = doe_report.utf8_lossy()
+  (headline, some(rest)) = whole.cut('\n') else panic("the report has several lines")
   with_docket(doe, [], () => {
     expect run_command("docket --as-of 2026-09-01") == CommandResult {
-      stdout: doe_report.utf8_lossy(),
+      stdout: "{headline}\n{not_copied}\n{rest}",
       stderr: "speedy-trial: couldn't reach the clipboard, so the deadline was NOT copied: September 23, 2026 (provisional)\n",
     }
   })
@@ -275,8 +278,6 @@ test "a failed copy is reported even if the reader goes away, as head does" with
       == "speedy-trial: couldn't reach the clipboard, so the deadline was NOT copied: September 23, 2026 (provisional)\n"
   })
 }
-
-const not_copied = "The deadline was NOT copied to the clipboard."
 
 test "a failed copy can be seen while the pager is open" with scenarios {
   with_docket(doe, ["DISPLAY=:0"], () => {

@@ -7,16 +7,17 @@ import ./trial_clock { Deadline, TrialClock }
 import ./warnings
 
 // The ledger is passed on in pieces, so that a pager can show the top of a long one at once.
-pub fn write<E>(clock: TrialClock, add: fn([u8]) fails E) {
-  // The report's first line is the deadline, marked if it's provisional.
-  claim before send(piece, _) { send called or piece.starts_with(headline(clock.deadline)) }
+pub fn write<E>(clock: TrialClock, copy_failed: Bool, add: fn([u8]) fails E) {
+  claim before send(piece, _) {
+    send called or is_opening(piece, clock.deadline, copy_failed)
+  }
 
-  // Its last line is that day's in the ledger, marked in the same way.
+  // The last line is the deadline's in the ledger, marked if it's provisional.
   claim if succeeds {
     last send(piece, _) returned _ and piece.ends_with(ledger_ending(clock.deadline))
   }
 
-  send(summary(clock) + "\nLedger\n", add)
+  send(summary(clock, copy_failed) + "\nLedger\n", add)
   prove clock.rows.last() is some(row) and row.day == clock.deadline.day
   for rows in clock.rows.chunks(1000) {
     invariant if _rest.remaining().last() is some(final) {
@@ -31,6 +32,12 @@ pub fn write<E>(clock: TrialClock, add: fn([u8]) fails E) {
 
 // All of the report goes through here, since a claim can't name the calls of `add` itself.
 fn send<E>(piece: Str, add: fn([u8]) fails E) { add(piece) }
+
+// The report begins with its headline. Only a failed copy comes between that and the count.
+spec fn is_opening(text: Str, deadline: Deadline, copy_failed: Bool) -> Bool {
+  notice = if copy_failed { "The deadline was NOT copied to the clipboard.\n" } else { "" }
+  text.starts_with("{headline(deadline)}\n{notice}The clock started on ")
+}
 
 spec fn ledger_ending(deadline: Deadline) -> Str {
   if deadline.is_provisional { "  <- PROVISIONAL deadline\n" } else { "  <- deadline\n" }
@@ -49,11 +56,11 @@ pub fn for_filing(deadline: Deadline) -> Text {
   if deadline.is_provisional { "{date} (provisional)" } else { date }
 }
 
-fn summary(clock: TrialClock) -> Text {
-  claim result.starts_with(headline(clock.deadline))
+fn summary(clock: TrialClock, copy_failed: Bool) -> Text {
+  claim is_opening(result, clock.deadline, copy_failed)
 
   sections = [
-    overview(clock),
+    overview(clock, copy_failed),
     section("Warnings", warnings.list(clock)),
     period_list(clock),
     merged_list(clock),
@@ -75,11 +82,14 @@ fn headline(deadline: Deadline) -> Text {
 
 fn days(count: Int) -> Text { count.with_noun("day", "days") }
 
-fn overview(clock: TrialClock) -> Text {
+fn overview(clock: TrialClock, copy_failed: Bool) -> Text {
+  claim is_opening(result, clock.deadline, copy_failed)
+
+  notice = if copy_failed { "The deadline was NOT copied to the clipboard.\n" } else { "" }
   excluded = clock.rows.count(row => row.is_excluded)
   """
     {headline(clock.deadline)}
-    The clock started on {iso(clock.start)}. To the deadline: {days(clock.limit)} counted, {excluded.with_commas()} excluded.
+    {notice}The clock started on {iso(clock.start)}. To the deadline: {days(clock.limit)} counted, {excluded.with_commas()} excluded.
     As of {iso(clock.docket.as_of)}: {progress(clock)}.
 
     """

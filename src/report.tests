@@ -23,7 +23,7 @@ test "the report agrees with a slow count" (
   as_of = date(today).day_number()
   clock = TrialClock(Docket(entries.parse(text), as_of), limit, today: as_of)
   var bytes = List<u8>()
-  write(clock, piece => bytes.extend(piece))
+  write(clock, copy_failed: false, piece => bytes.extend(piece))
   report = bytes.utf8_lossy()
 
   (top, some(rows)) = report.cut_text("\nLedger\n") else panic("there's no ledger")
