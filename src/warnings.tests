@@ -53,6 +53,11 @@ test "a period that moves the deadline isn't said to come after it" {
     == []
 }
 
+test "a continuance through 2062, for 2026, is pointed out" {
+  expect warnings_for(["2026-03-04 continuance through 2062-04-30 with findings: new counsel"], 71)
+    == ["Line 1: this period is 13,207 days long. Check its dates."]
+}
+
 test "a deadline on a Saturday or a Sunday is pointed out" {
   expect warnings_for([], 67) == []
   expect warnings_for([], each(68, 69))
