@@ -1,7 +1,7 @@
 // What the lawyer should look at before relying on the deadline.
 import ./calendar { iso }
 import ./entries { Entry, Event, Subject }
-import ./statute { Exclusion, advisement_days, is_unfinished }
+import ./statute { Exclusion, advisement_days, excludes, is_unfinished }
 import ./trial_clock { TrialClock }
 
 pub fn list(clock: TrialClock) -> List<Text> {
@@ -9,6 +9,15 @@ pub fn list(clock: TrialClock) -> List<Text> {
   claim names_each_open_matter(result, clock)
   claim every entry in clock.docket.entries {
     if entry.day > clock.today { result.has(still_to_come(entry)) }
+  }
+
+  // So is each line that excludes more than 365 days in a row.
+  claim every entry in clock.docket.entries {
+    every day: Int {
+      if excludes(clock.docket, entry, day) and excludes(clock.docket, entry, day + 365) {
+        any warning in result { warning.starts_with("Line {entry.line}: this period is ") }
+      }
+    }
   }
 
   lines_to_come(clock) + notes_on_count(clock)

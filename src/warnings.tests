@@ -58,6 +58,54 @@ test "a continuance through 2062, for 2026, is pointed out" {
     == ["Line 1: this period is 13,207 days long. Check its dates."]
 }
 
+type Shape =
+  | closed(entries.Kind)
+  | open(entries.Kind)
+  | cut_short_by_advisement
+  | continuance
+  | after_the_deadline
+  | without_findings
+
+type Length = Int where 31 <= it <= 999
+
+// Returns the lines for a period of `length` days. The one that begins it comes last.
+fn Shape.lines(self, name: Int, length: Int) -> List<Text> {
+  as_of = day("2026-06-01")
+  first = as_of - length + 1
+  (from, through) = (iso(first), iso(as_of))
+  match self {
+    :closed(kind) => ["{through} {kind.ended}: {name}", "{from} {kind.began}: {name}"]
+    :open(kind) => ["{from} {kind.began}: {name}"]
+    :cut_short_by_advisement => [
+      "{through} motion decided: {name}",
+      "{iso(as_of - 430)} motion submitted: {name}",
+      "{iso(first - 400)} motion filed: {name}",
+    ]
+    :continuance => ["{from} continuance through {through} with findings: x"]
+    :after_the_deadline => [
+      "{through} continuance from {iso(first + 5000)} through {iso(as_of + 5000)} with findings: x",
+    ]
+    :without_findings => ["{from} continuance through {through} without findings"]
+  }
+}
+
+test "each excludable period of over 365 days is pointed out first, in order of line" (
+  spans: List<(Shape, Length)>,
+  edge: Shape,
+) {
+  var lines = List<Text>(), expected = List<Text>()
+  for name, (shape, length) in spans + [(edge, 365), (edge, 366)] {
+    lines += shape.lines(name, length)
+    if length > 365 and shape is not :without_findings {
+      expected.push("Line {lines.size}: this period is {length} days long. Check its dates.")
+    }
+  }
+
+  found = warnings_for(lines)
+  expect found.first_items(expected.size) == expected
+  expect found.count(warning => warning.contains("days long")) == expected.size
+}
+
 test "a deadline on a Saturday or a Sunday is pointed out" {
   expect warnings_for([], 67) == []
   expect warnings_for([], each(68, 69))
