@@ -47,6 +47,8 @@ A motion, exam or delay that hasn't ended is **open**. It's excluded through the
 
 To try a ruling that you expect, enter it and give a later `--as-of`. Each line that's dated after today gets a warning, and makes the deadline provisional.
 
+A period of more than 365 days gets a warning, since a year may be mistyped. It's still excluded, and that warning doesn't make the deadline provisional.
+
 ## What's proved
 **Reading the docket**
 - No line is skipped. Each one that isn't blank or a comment becomes one event, or the docket is refused at the first line that can't be understood. What a line means, and which lines can be understood, is only tested.
@@ -59,6 +61,7 @@ To try a ruling that you expect, enter it and give a later `--as-of`. Each line 
 - Each day after the start, through the deadline, is in the count once, as counted or as excluded. The counted days total exactly the limit, and the deadline is the last of them.
 - A continuance without findings excludes nothing. Two accepted dockets that differ only in such continuances, or in the order of their lines, have their deadline on the same date for the same as-of day and limit, whatever today is.
 - The deadline is provisional exactly when something is open or a line is dated after today. The list of warnings has one for each open matter and each such line.
+- The list also has one for each line that excludes more than 365 days. The length that it gives, and that no shorter period gets one, are only tested.
 
 **What you get**
 - The report, and whatever is copied, come from one count: that of the file you named, with your limit and as-of day. They're provisional if a line is dated after today, whatever `--as-of` says. Finding today's date is only tested.
@@ -69,7 +72,7 @@ These proofs don't rule out a crash, and they take the writing of a date in word
 
 **Checked on every run:** the file is UTF-8, a continuance doesn't end before it begins, its findings have a visible letter or digit and aren't one of the five refused words, and the limit is at least 1.
 
-**Only tested,** besides what's named above: reading the options, writing out dates, the other warnings, the messages and exit codes, and getting the text to the pager and the clipboard (with stand-ins for both).
+**Only tested,** besides what's named above: reading the options, writing out dates, the other warnings, the order of them all, the messages and exit codes, and getting the text to the pager and the clipboard (with stand-ins for both).
 - On generated dockets, the report and the clipboard are compared with a separate, slow count.
 - A fault that's planted in a generated docket has to give its line and no deadline. Each form of line is also tried with a character or a word lost or added at each place before its colon, and with spaces, accents and invisible characters that don't change how it looks.
 - The five words that aren't findings are tried in generated capitals and punctuation, and with a letter or digit added.

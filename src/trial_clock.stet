@@ -22,6 +22,11 @@ pub type TrialClock {
 }
   claim statute.is_start(@docket, @start)
 
+  // Each entry's period is among the exclusions.
+  claim every entry in @docket.entries {
+    if statute.exclusion(@docket, entry) is some(one) { @exclusions.has(one) }
+  }
+
   // Whatever hasn't ended is among the exclusions, as an open one.
   claim every entry in @docket.entries {
     if is_unfinished(@docket, entry) {

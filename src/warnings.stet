@@ -4,6 +4,8 @@ import ./entries { Entry, Event, Subject }
 import ./statute { Exclusion, advisement_days, excludes, is_unfinished }
 import ./trial_clock { TrialClock }
 
+const longest_likely_days = 365  // A longer period may have a mistyped year.
+
 pub fn list(clock: TrialClock) -> List<Text> {
   // Each line that makes the deadline provisional is pointed out.
   claim names_each_open_matter(result, clock)
@@ -20,7 +22,7 @@ pub fn list(clock: TrialClock) -> List<Text> {
     }
   }
 
-  lines_to_come(clock) + notes_on_count(clock)
+  lines_to_come(clock) + long_periods(clock) + notes_on_count(clock)
 }
 
 spec fn names_each_open_matter(warnings: [Text], clock: TrialClock) -> Bool {
@@ -37,6 +39,16 @@ fn lines_to_come(clock: TrialClock) -> List<Text> {
 
 fn still_to_come(entry: Entry) -> Text {
   "Line {entry.line}: {iso(entry.day)} is still to come, so the deadline is provisional."
+}
+
+fn long_periods(clock: TrialClock) -> List<Text> {
+  clock.exclusions.filter_map(exclusion => length_warning(exclusion))
+}
+
+fn length_warning(exclusion: Exclusion) -> Text? {
+  days = exclusion.period.last - exclusion.period.first + 1
+  if days <= longest_likely_days { return none }
+  "Line {exclusion.entry.line}: this period is {days.with_commas()} days long. Check its dates."
 }
 
 // Open periods come first, since they make a deadline provisional.
