@@ -6,6 +6,10 @@ import ./cases { Case, Offset, SmallLimit, date }
 const doe: [u8] = embed "../examples/doe.txt"
 const doe_report: [u8] = embed "../test/doe.out"
 const started = "2026-03-02 indictment\n2026-03-09 arraignment\n"
+
+const no_findings =
+  "that says there are no findings. If the judge made none, write \"without findings\""
+
 const not_copied = "The deadline was NOT copied to the clipboard."
 
 fn with_docket(docket: [u8], settings: [Str] = [], scene: fn()) {
@@ -75,10 +79,7 @@ test "findings of \"none\" are refused, and don't cost the client days" with sce
   order =
     "2026-03-02 indictment\n2026-03-02 first appearance\n2026-03-04 continuance through 2026-04-30"
   with_docket("{order} with findings: none", [], () => {
-    expect run_command("docket") == refusal(
-      1,
-      "line 3: that says there are no findings. If the judge made none, write \"without findings\"",
-    )
+    expect run_command("docket") == refusal(1, "line 3: {no_findings}")
 
     write_file("docket", "{order} without findings")
     expect run_command("docket").stdout
@@ -445,5 +446,248 @@ test "one fault anywhere in a docket gives its line, and no deadline" (
     lines.remove(number - 1)
     write_file("docket", lines.join(ending))
     expect run_command("docket --as-of {date(today)}").exit_code == 0
+  })
+}
+
+// Runs the command on January 7, 2027, and expects this report and nothing else.
+fn expect_report(docket: Str, options: Str, report: Str) {
+  with_docket(docket, [], () => {
+    set_clock("2027-01-07T12:00:00Z")
+    expect run_without_copy("docket {options}") == CommandResult { stdout: report }
+  })
+}
+
+test "a docket that's all still to come has a warning for each line, in order" with scenarios {
+  docket = """
+    2099-03-02 indictment
+    2099-03-06 motion decided: suppress
+    2099-03-02 first appearance
+    2099-03-04 motion filed: suppress
+
+    """
+
+  report = """
+    PROVISIONAL deadline: Monday, March 9, 2099
+    The clock started on 2099-03-02. To the deadline: 4 days counted, 3 excluded.
+    As of 2099-03-06: 1 day counted, 3 left.
+
+    Warnings
+      Line 1: 2099-03-02 is still to come, so the deadline is provisional.
+      Line 2: 2099-03-06 is still to come, so the deadline is provisional.
+      Line 3: 2099-03-02 is still to come, so the deadline is provisional.
+      Line 4: 2099-03-04 is still to come, so the deadline is provisional.
+
+    Excludable periods
+      2099-03-04 to 2099-03-06  line 4, motion "suppress"
+
+    Merged, so that no day is excluded twice
+      2099-03-04 to 2099-03-06  3 days excluded
+
+    Ledger
+      2099-03-03 Tue  day 1
+      2099-03-04 Wed  excluded: motion "suppress"
+      2099-03-05 Thu  excluded: motion "suppress"
+      2099-03-06 Fri  excluded: motion "suppress"  <- as of this day
+      2099-03-07 Sat  day 2
+      2099-03-08 Sun  day 3
+      2099-03-09 Mon  day 4  <- PROVISIONAL deadline
+
+    """
+
+  expect_report(docket, "--as-of 2099-03-06 --limit 4", report)
+}
+
+test "a later as-of day, or a continuance that runs past today, leaves the deadline final"
+    with scenarios {
+  docket = """
+    2024-03-04 indictment
+    2024-03-04 first appearance
+    2024-03-05 continuance from 2099-01-05 through 2099-01-09 with findings: counsel is in another trial
+
+    """
+
+  report = """
+    Final deadline on this docket: Thursday, March 7, 2024
+    The clock started on 2024-03-04. To the deadline: 3 days counted, 0 excluded.
+    As of 2099-01-06: the limit was reached 27,333 days ago.
+
+    Warnings
+      Line 3: this period begins after the deadline, and doesn't move it.
+
+    Excludable periods
+      2099-01-05 to 2099-01-09  line 3, continuance of 2024-03-05: counsel is in another trial
+
+    Merged, so that no day is excluded twice
+      2099-01-05 to 2099-01-09  0 days excluded
+
+    Ledger
+      2024-03-05 Tue  day 1
+      2024-03-06 Wed  day 2
+      2024-03-07 Thu  day 3  <- deadline
+
+    """
+
+  expect_report(docket, "--as-of 2099-01-06 --limit 3", report)
+}
+
+test "findings that only begin with \"no\" exclude their continuance" with scenarios {
+  docket = """
+    2024-03-04 indictment
+    2024-03-04 first appearance
+    2024-03-05 continuance through 2024-03-08 with findings: no time to prepare
+
+    """
+
+  report = """
+    Final deadline on this docket: Monday, March 11, 2024
+    The clock started on 2024-03-04. To the deadline: 3 days counted, 4 excluded.
+    As of 2024-03-08: 0 days counted, 3 left.
+
+    Excludable periods
+      2024-03-05 to 2024-03-08  line 3, continuance of 2024-03-05: no time to prepare
+
+    Merged, so that no day is excluded twice
+      2024-03-05 to 2024-03-08  4 days excluded
+
+    Ledger
+      2024-03-05 Tue  excluded: continuance of 2024-03-05
+      2024-03-06 Wed  excluded: continuance of 2024-03-05
+      2024-03-07 Thu  excluded: continuance of 2024-03-05
+      2024-03-08 Fri  excluded: continuance of 2024-03-05  <- as of this day
+      2024-03-09 Sat  day 1
+      2024-03-10 Sun  day 2
+      2024-03-11 Mon  day 3  <- deadline
+
+    """
+
+  expect_report(docket, "--as-of 2024-03-08 --limit 3", report)
+}
+
+test "a period of 366 days gets a warning, one of 365 doesn't, and the deadline is final"
+    with scenarios {
+  docket = """
+    2024-03-04 indictment
+    2024-03-04 first appearance
+    2023-03-08 codefendant delay began: Roe
+    2024-03-06 codefendant delay ended: Roe
+    2024-03-06 competency decided
+    2023-03-07 competency exam ordered
+
+    """
+
+  report = """
+    Final deadline on this docket: Friday, March 8, 2024
+    The clock started on 2024-03-04. To the deadline: 2 days counted, 2 excluded.
+    As of 2024-03-06: 0 days counted, 2 left.
+
+    Warnings
+      Line 6: this period is 366 days long. Check its dates.
+
+    Excludable periods
+      2023-03-07 to 2024-03-06  line 6, competency exam
+      2023-03-08 to 2024-03-06  line 3, codefendant delay "Roe"
+
+    Merged, so that no day is excluded twice
+      2023-03-07 to 2024-03-06  2 days excluded
+
+    Ledger
+      2024-03-05 Tue  excluded: codefendant delay "Roe"; competency exam
+      2024-03-06 Wed  excluded: codefendant delay "Roe"; competency exam  <- as of this day
+      2024-03-07 Thu  day 1
+      2024-03-08 Fri  day 2  <- deadline
+
+    """
+
+  expect_report(docket, "--as-of 2024-03-06 --limit 2", report)
+}
+
+test "open periods, and those after the deadline, can be too long as well" with scenarios {
+  docket = """
+    2024-03-04 indictment
+    2024-03-04 first appearance
+    2021-03-05 competency exam ordered
+    2024-03-06 continuance from 2025-01-01 through 2026-06-30 with findings: complex case
+
+    """
+
+  report = """
+    PROVISIONAL deadline: Friday, March 8, 2024
+    The clock started on 2024-03-04. To the deadline: 2 days counted, 2 excluded.
+    As of 2024-03-06: 0 days counted, 2 left.
+
+    Warnings
+      Line 3: this period is 1,098 days long. Check its dates.
+      Line 4: this period is 546 days long. Check its dates.
+      Line 3: competency exam is undecided, so its period is still open. It's excluded through 2024-03-06 for now.
+      Line 4: this period begins after the deadline, and doesn't move it.
+
+    Excludable periods
+      2021-03-05 to 2024-03-06  line 3, competency exam (open)
+      2025-01-01 to 2026-06-30  line 4, continuance of 2024-03-06: complex case
+
+    Merged, so that no day is excluded twice
+      2021-03-05 to 2024-03-06  2 days excluded
+      2025-01-01 to 2026-06-30  0 days excluded
+
+    Ledger
+      2024-03-05 Tue  excluded: competency exam (open)
+      2024-03-06 Wed  excluded: competency exam (open)  <- as of this day
+      2024-03-07 Thu  day 1
+      2024-03-08 Fri  day 2  <- PROVISIONAL deadline
+
+    """
+
+  expect_report(docket, "--as-of 2024-03-06 --limit 2", report)
+}
+
+test "a line that's still to come is pointed out before a long period" with scenarios {
+  docket = """
+    2024-03-04 indictment
+    2024-03-04 first appearance
+    2024-03-11 codefendant delay began: Roe
+    2099-01-15 codefendant delay ended: Roe
+
+    """
+
+  report = """
+    PROVISIONAL deadline: Thursday, March 7, 2024
+    The clock started on 2024-03-04. To the deadline: 3 days counted, 0 excluded.
+    As of 2099-01-15: the limit was reached 27,342 days ago.
+
+    Warnings
+      Line 4: 2099-01-15 is still to come, so the deadline is provisional.
+      Line 3: this period is 27,339 days long. Check its dates.
+      Line 3: this period begins after the deadline, and doesn't move it.
+
+    Excludable periods
+      2024-03-11 to 2099-01-15  line 3, codefendant delay "Roe"
+
+    Merged, so that no day is excluded twice
+      2024-03-11 to 2099-01-15  0 days excluded
+
+    Ledger
+      2024-03-05 Tue  day 1
+      2024-03-06 Wed  day 2
+      2024-03-07 Thu  day 3  <- PROVISIONAL deadline
+
+    """
+
+  expect_report(docket, "--as-of 2099-01-15 --limit 3", report)
+}
+
+test "findings that say there are none are refused by their line, even after real ones"
+    with scenarios {
+  (orders, line) = each(
+    ("2024-03-05 continuance through 2024-03-08 with findings: None.\n", 3),
+    (
+      "2024-03-05 continuance through 2024-03-06 with findings: complex case\n"
+        + "2024-03-07 continuance through 2024-03-08 with findings: N/A\n",
+      4,
+    ),
+  )
+
+  with_docket("2024-03-04 indictment\n2024-03-04 first appearance\n{orders}", [], () => {
+    expect run_without_copy("docket --as-of 2024-03-08 --limit 3")
+      == refusal(1, "line {line}: {no_findings}")
   })
 }
