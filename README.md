@@ -20,7 +20,7 @@ and the clipboard gets `September 23, 2026 (provisional)`. Once nothing is open 
 | `--limit DAYS` | Use another limit than 70 days |
 | `--no-copy` | Leave the clipboard alone |
 
-The pager is `less`, or what `PAGER` names. On Linux, copying needs `wl-copy`, `xclip` or `xsel`. The exit code is 1 for a docket that can't be counted, 2 for a bad option, file or time zone, 3 if the report couldn't be shown, and 141 if a pipe closed before its end. After the report, whole or not, the command says whether the deadline was copied. If only the copy fails, it exits with 0.
+The pager is `less`, or what `PAGER` names. On Linux, copying needs `wl-copy`, `xclip` or `xsel`. The exit code is 1 for a docket that can't be counted, 2 for a bad option or file, or a bad time zone without `--as-of`, 3 if the report couldn't be shown, and 141 if a pipe closed before its end. After the report, whole or not, the command says whether the deadline was copied. If only the copy fails, it exits with 0.
 
 ## The docket
 Each line is a date, as YYYY-MM-DD, and an event, as in `2026-03-20 motion filed: suppress`. The lines can be in any order, and those that begin with `#` are comments. [examples/doe.txt](examples/doe.txt) is a whole docket.

@@ -40,7 +40,7 @@ spec fn was_asked_for(clock: TrialClock) -> Bool {
     and any cli.read<Options>(_, _, _, _, _) returned options { is_count_for(options, clock) }
 }
 
-// Whatever the as-of day is, a final deadline rests on nothing that has yet to happen.
+// Whatever the as-of day is, a final deadline comes from no line that's dated after today.
 spec fn is_marked_if_expected(clock: TrialClock) -> Bool {
   any find_today returned today {
     clock.deadline.is_provisional or every entry in clock.docket.entries { entry.day <= today }
