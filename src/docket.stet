@@ -21,11 +21,17 @@ spec fn is_at_fault(listed: [Entry], at: Int, as_of: Int) -> Bool {
     and (entry.day > as_of or is_repeat(listed, at) or is_out_of_turn(listed, entry))
 }
 
-// Only appearances and continuances can be on the docket twice.
 spec fn is_repeat(listed: [Entry], at: Int) -> Bool {
-  listed.get(at) is some(entry)
-    and entry.event is not :appearance | :arraignment | :continuance(_)
-    and any earlier in 0..at { listed[earlier].event == entry.event }
+  listed.get(at) is some(entry) and any earlier in 0..at { repeats(entry, listed[earlier]) }
+}
+
+// Only appearances, continuances and trial orders of different dates can be on the docket twice.
+spec fn repeats(entry: Entry, earlier: Entry) -> Bool {
+  match entry.event {
+    :appearance | :arraignment | :continuance(_) => false
+    :trial_set(_) => earlier.event is :trial_set(_) and earlier.day == entry.day
+    else => earlier.event == entry.event
+  }
 }
 
 // A matter can't be submitted or end without beginning, or before it began or was submitted.
@@ -48,7 +54,7 @@ pub fn Docket.new(listed: [Entry], as_of: Day) -> Docket {
 
   claim if succeeds { result.entries == listed and result.as_of == as_of }
 
-  var by_event = Map<Event, Entry>()
+  var by_event = Map<Event, Entry>(), trial_order_lines = Map<Day, Int>()
   for at, entry in listed {
     invariant is_index_of(by_event, listed[..at])
     invariant every done in 0..at { not is_repeat(listed, done) }
@@ -56,6 +62,17 @@ pub fn Docket.new(listed: [Entry], as_of: Day) -> Docket {
     if by_event.get(entry.event) is some(earlier)
         and advice_on_repeat(entry.event) is some(advice) {
       fail Mistake { line: entry.line, message: "this repeats line {earlier.line}. {advice}" }
+    }
+
+    if entry.event is :trial_set(_) {
+      if trial_order_lines.get(entry.day) is some(earlier) {
+        fail Mistake {
+          line: entry.line,
+          message: "line {earlier} is a trial order of the same date. Keep just the one that governs",
+        }
+      }
+
+      trial_order_lines[entry.day] = entry.line
     }
 
     by_event[entry.event] = entry
@@ -89,10 +106,10 @@ pub fn Docket.day_of(self, event: Event) -> Day? {
 
 // Returns none for an event that may be repeated.
 table advice_on_repeat(event: Event) -> Str? {
-  :indictment                                    => "Keep just the indictment that started the clock"
-  :began(_) or :ended(_)                         => "Give each one its own name, after a colon"
-  :submitted(_)                                  => "Keep just the day on which the court had all that it needed"
-  :appearance or :arraignment or :continuance(_) => none
+  :indictment            => "Keep just the indictment that started the clock"
+  :began(_) or :ended(_) => "Give each one its own name, after a colon"
+  :submitted(_)          => "Keep just the day on which the court had all that it needed"
+  :appearance or :arraignment or :continuance(_) or :trial_set(_) => none
 }
 
 fn check_date(entry: Entry, as_of: Day, by_event: Map<Event, Entry>) {

@@ -53,6 +53,14 @@ test "appearances and continuances can be repeated" {
     == "accepted"
 }
 
+test "two trial orders can't have the same date, whatever days they set" {
+  order = "2026-04-01 trial set for 2026-07-01"
+  expect complaint([order, "2026-04-02 trial set for {each("2026-07-01", "2026-06-15")}"])
+    == "accepted"
+  expect complaint([order, "2026-04-01 trial set for {each("2026-07-01", "2026-06-15")}"])
+    == "2: line 1 is a trial order of the same date. Keep just the one that governs"
+}
+
 test "an event can't be dated in the future, though a continuance can run into it" {
   expect complaint(["2026-06-01 continuance through 2027-01-01 without findings"]) == "accepted"
   expect complaint(["2026-04-01 motion filed", "2026-06-02 motion decided"])

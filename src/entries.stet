@@ -36,8 +36,9 @@ pub type Event =
   | submitted(Subject)
   | ended(Subject)
   | continuance(Continuance)
+  | trial_set(Day)  // an order that sets the trial for this day
 
-// `remark` is the text after the colon, for an event that takes no name or findings.
+// `remark` is the text after the colon of an indictment, an appearance or an arraignment.
 pub data Entry { line: Int, day: Day, event: Event, remark: Text = "" }
 
 // Something that's wrong with one line of the docket.
@@ -137,6 +138,15 @@ fn parse_event(day: Day, phrase: Str, text: Str) -> Event {
       continuance(first, parse_date(last), stance, text)
     }
     ["continuance", ..] => fail Unreadable { message: continuance_forms }
+    ["trial", "set", "for", date] => {
+      trial = parse_date(date)
+      if trial < day {
+        fail Unreadable { message: "a trial can't be before its order" }
+      }
+
+      :trial_set(trial)
+    }
+    ["trial", ..] => fail Unreadable { message: "write \"trial set for DATE\"" }
     else => fail Unreadable { message: "\"{phrase}\" isn't an event. Use one of: {phrases()}" }
   }
 }
@@ -146,7 +156,7 @@ const continuance_forms =
 
 fn phrases() -> Text {
   paired = Kind.all.map(kind => "{kind.began}, {kind.ended}").join(", ")
-  "indictment, information, first appearance, arraignment, continuance, motion submitted, {paired}"
+  "indictment, information, first appearance, arraignment, continuance, motion submitted, {paired}, trial set for"
 }
 
 fn continuance(first: Day, last: Day, stance: Str, text: Str) -> Event {

@@ -33,6 +33,15 @@ test "a continuance runs from its order, or from a later day that it names" {
     == :continuance(Continuance { period: Period { first: 4, last: 4 }, findings: none })
 }
 
+test "a trial is set for the day of its order or later, and text after the colon is ignored" {
+  expect event("trial set for 1970-01-03") == :trial_set(2)
+  expect parse("1970-01-03 Trial set for 1970-01-09: 9:30, courtroom 4")
+    == [Entry { line: 1, day: 2, event: :trial_set(8) }]
+  expect complaint("1970-01-03 trial set for 1970-01-02") == "1: a trial can't be before its order"
+  expect complaint("1970-01-03 trial set for: 1970-01-09") == "1: write \"trial set for DATE\""
+  expect complaint("1970-01-03 trial set for 1970-02-30").contains("isn't a date")
+}
+
 test "spacing and the event's case don't matter, and a name keeps its colons and #" {
   expect event("\t Motion  FILED :  ECF #12:  Peña ") == :began(motion("ECF #12: Peña"))
 }
@@ -151,7 +160,7 @@ test "an event can't hide behind an odd line break, and a name can't control the
 }
 
 // One line of each form.
-const forms: [Str; 13] = [
+const forms: [Str; 14] = [
   "1970-01-03 indictment",
   "1970-01-03 information",
   "1970-01-03 first appearance",
@@ -165,6 +174,7 @@ const forms: [Str; 13] = [
   "1970-01-03 codefendant delay ended: a",
   "1970-01-03 continuance through 1970-01-09 with findings: a",
   "1970-01-03 continuance from 1970-01-05 through 1970-01-09 without findings",
+  "1970-01-03 trial set for 1970-01-09",
 ]
 
 // Ways to write the same text that nobody can tell apart on a page.

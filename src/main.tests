@@ -380,6 +380,9 @@ type Fault =
   | backward_continuance(Offset)
   | missing_findings
   | hidden_line
+  | future_trial_order(Offset)
+  | trial_before_order(Offset)
+  | second_trial_order(Offset)
 
 // Returns the lines to add for a fault. All but the last would be fine by themselves.
 fn Fault.lines(self, today: Int) -> List<Text> {
@@ -415,6 +418,12 @@ fn Fault.lines(self, today: Int) -> List<Text> {
     ]
     :missing_findings => ["{now} continuance through {now} with findings"]
     :hidden_line => ["# a note\r{now} motion filed: x"]
+    :future_trial_order(days) => ["{date(today + 1)} trial set for {date(today + 1 + days)}"]
+    :trial_before_order(days) => ["{date(-1)} trial set for {date(-2 - days)}"]
+    :second_trial_order(days) => [
+      "{date(-1)} trial set for {now}",
+      "{date(-1)} trial set for {date(days)}",
+    ]
   }
 }
 
@@ -690,4 +699,35 @@ test "findings that say there are none are refused by their line, even after rea
     expect run_without_copy("docket --as-of 2024-03-08 --limit 3")
       == refusal(1, "line {line}: {no_findings}")
   })
+}
+
+// Runs the command on a docket that has these lines from line 3 on, and expects this refusal.
+fn expect_refusal(lines: [Str], message: Str) {
+  with_docket(
+    "2024-03-04 indictment\n2024-03-04 first appearance\n{lines.join("\n")}\n",
+    [],
+    () => {
+      expect run_without_copy("docket --as-of 2024-03-08 --limit 3") == refusal(1, message)
+    },
+  )
+}
+
+test "two trial orders of one date are refused, even if a later one governs" with scenarios {
+  orders = [
+    "2024-03-05 trial set for 2024-03-20",
+    "2024-03-06 trial set for 2024-03-21",
+    "2024-03-05 trial set for 2024-03-22",
+  ]
+
+  expect_refusal(
+    orders,
+    "line 5: line 3 is a trial order of the same date. Keep just the one that governs",
+  )
+}
+
+test "a trial that's before its order is refused" with scenarios {
+  expect_refusal(
+    ["2024-03-06 trial set for 2024-03-05"],
+    "line 3: a trial can't be before its order",
+  )
 }

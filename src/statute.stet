@@ -87,7 +87,7 @@ pub fn exclusion(docket: Docket, entry: Entry) -> Exclusion? {
 
     // This is a proceeding concerning the defendant: § 3161(h)(1).
     :arraignment => Exclusion { entry, period: Period { first: entry.day, last: entry.day } }
-    :indictment | :appearance | :submitted(_) | :ended(_) => none
+    :indictment | :appearance | :submitted(_) | :ended(_) | :trial_set(_) => none
   }
 }
 

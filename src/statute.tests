@@ -50,3 +50,4 @@ test "a continuance is excluded only with findings" {
 
 expect excluded(["2026-03-09 arraignment"]) == "2026-03-09 2026-03-09"
 expect excluded(["2026-03-02 indictment"]) == "nothing"
+expect excluded(["2026-03-09 trial set for 2026-05-01"]) == "nothing"

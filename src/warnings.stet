@@ -125,10 +125,10 @@ fn remark_note(entry: Entry) -> Text? {
   "\"{entry.remark}\" is ignored, and this line is taken as your client's {meaning}"
 }
 
-// Returns none for an event that has a name or findings after its colon.
+// Returns none for an event that's expected to have text after its colon.
 table unnamed_event(event: Event) -> Str? {
   :indictment  => "indictment or information"
   :appearance  => "first appearance"
   :arraignment => "arraignment"
-  :began(_) or :submitted(_) or :ended(_) or :continuance(_) => none
+  :began(_) or :submitted(_) or :ended(_) or :continuance(_) or :trial_set(_) => none
 }
