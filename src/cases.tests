@@ -12,7 +12,15 @@ pub type Item =
   | delay(began: Offset, length: Offset?)
   | continuance(ordered: Offset, wait: Offset, length: Offset, has_findings: Bool)
 
-pub data Case { indicted: Offset, appeared: Offset, arraigned: Offset, items: List<Item> }
+pub type Wait = Int where 0 <= it <= 180
+
+pub data Case {
+  indicted: Offset,
+  appeared: Offset,
+  arraigned: Offset,
+  items: List<Item>,
+  trial_orders: Map<Offset, Wait>,  // each order's day, and how long after it the trial is
+}
 
 pub fn date(offset: Int) -> Date {
   Date { year: 2028, month: 1, day: 1 }.plus_days(offset) else panic("offsets are small")
@@ -52,6 +60,10 @@ pub fn Case.events(self) -> List<(Int, Text)> {
     }
   }
 
+  for ordered, wait in @trial_orders {
+    events.push((ordered, "trial set for {date(ordered + wait)}"))
+  }
+
   events
 }
 
@@ -85,21 +97,44 @@ pub fn Case.grounds(self, day: Int, today: Int) -> Int {
   @items.count(item => item.stops_clock(day, today)) + if day == @arraigned { 1 } else { 0 }
 }
 
-// Each line of the ledger, as its date and either its count or "x".
-pub fn Case.expected_ledger(self, limit: Int, today: Int) -> List<Text> {
-  var lines = List<Text>(), day = @start() + 1, counted = 0
+pub fn Case.trial(self) -> Int? {
+  ordered = try @trial_orders.keys().max()
+  ordered + try @trial_orders.get(ordered)
+}
+
+pub fn Case.deadline(self, limit: Int, today: Int) -> Int {
+  var day = @start(), counted = 0
   while counted < limit {
+    day += 1
+    if @grounds(day, today) == 0 { counted += 1 }
+  }
+
+  day
+}
+
+// Each line of the ledger through `last`, as its date and either its count or "x".
+pub fn Case.expected_ledger(self, last: Int, today: Int) -> List<Text> {
+  var lines = List<Text>(), counted = 0
+  for day in @start() + 1..last + 1 {
     is_stopped = @grounds(day, today) > 0
     if not is_stopped { counted += 1 }
     lines.push(if is_stopped { "{date(day)} x" } else { "{date(day)} {counted}" })
-    day += 1
   }
 
   lines
 }
 
+pub fn Case.counted_through(self, last: Int, today: Int) -> Int {
+  @expected_ledger(last, today).count(line => not line.ends_with("x"))
+}
+
 pub fn Case.expected_deadline(self, limit: Int, today: Int) -> Text {
-  ledger = @expected_ledger(limit, today)
-  last = Date.parse(ledger[ledger.size - 1].first_bytes(10)) else panic("it's a date")
+  last = date(@deadline(limit, today))
   "{time.month_names[last.month - 1]} {last.day}, {last.year}"
+}
+
+// Returns none if no trial is set.
+pub fn Case.expected_verdict(self, limit: Int, today: Int) -> Text? {
+  spare = limit - @counted_through(try @trial(), today)
+  if spare >= 0 { "in time, {spare} to spare" } else { "LATE by {-spare}" }
 }

@@ -104,6 +104,28 @@ pub fn Docket.day_of(self, event: Event) -> Day? {
   @by_event.get(event)?.day
 }
 
+// The day of the trial, and the line of the order that set it.
+pub data Trial { line: Int, day: Day }
+
+// Of several orders, the latest dated governs. Returns none if there's no order.
+pub fn Docket.trial(self) -> Trial? {
+  claim (result is none) == every entry in @entries { entry.event is not :trial_set(_) }
+  claim if result is some(trial) {
+    any order in @entries {
+      order.line == trial.line
+        and order.event == :trial_set(trial.day)
+        and every other in @entries {
+          if other.event is :trial_set(_) { other.day <= order.day }
+        }
+    }
+  }
+
+  orders = @entries.filter(entry => entry.event is :trial_set(_))
+  latest = try orders.max_by(order => order.day)
+  :trial_set(day) = latest.event else panic("these are all trial orders")
+  Trial { line: latest.line, day }
+}
+
 // Returns none for an event that may be repeated.
 table advice_on_repeat(event: Event) -> Str? {
   :indictment            => "Keep just the indictment that started the clock"

@@ -66,3 +66,12 @@ test "an event can't be dated in the future, though a continuance can run into i
   expect complaint(["2026-04-01 motion filed", "2026-06-02 motion decided"])
     == "2: 2026-06-02 is still to come on 2026-06-01. To count as of a later day, use --as-of"
 }
+
+test "the latest dated trial order governs, wherever it is and whatever day it sets" {
+  expect docket_of(["2026-03-02 indictment"]).trial() is none
+  expect docket_of([
+    "2026-04-02 trial set for 2026-08-01",
+    "2026-04-03 trial set for 2026-07-01",
+    "2026-04-01 trial set for 2026-09-01",
+  ]).trial() == Trial { line: 2, day: day("2026-07-01") }
+}

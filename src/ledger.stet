@@ -1,4 +1,4 @@
-// The day-by-day count, from the day after the start through the deadline.
+// The day-by-day count, from the day after the start through the deadline or a later trial.
 import ./calendar { Day }
 import ./periods { Period, are_apart, covers }
 
@@ -27,33 +27,56 @@ pub spec fn accounts_for_each_day(rows: [Row], start: Int, excluded: [Period]) -
   }
 }
 
-// Counts the days after `start` until `limit` of them have counted. The last row is the deadline.
-pub fn count(start: Day, limit: Limit, excluded: [Period]) -> List<Row> {
+// `counted_to_trial` is none if there's no trial date.
+pub data Ledger { rows: List<Row>, deadline: Day, counted_to_trial: Int? }
+
+// The deadline is the day on which the last of `limit` days is counted.
+pub spec fn is_deadline(day: Int, start: Int, limit: Int, excluded: [Period]) -> Bool {
+  day > start and not covers(excluded, day) and countable_days(excluded, start, day) == limit
+}
+
+// Counts the days after `start` until `limit` of them have counted, and on through a later trial.
+pub fn count(start: Day, limit: Limit, excluded: [Period], trial: Day? = none) -> Ledger {
   proved require are_apart(excluded)
   claim fails == (countable_days(excluded, start, calendar.last_day) < limit)
   claim if succeeds {
-    accounts_for_each_day(result, start, excluded)
-      and result.count(row => not row.is_excluded) == limit
-      and result.last() is some(deadline)
-      and not deadline.is_excluded
-      and deadline.counted == limit
+    accounts_for_each_day(result.rows, start, excluded)
+      and result.rows.size == max(result.deadline, trial else start) - start
+      and result.rows.count(row => row.day <= result.deadline and not row.is_excluded) == limit
+      and is_deadline(result.deadline, start, limit, excluded)
   }
 
-  var rows = List<Row>(), day = start, counted = 0
+  claim if succeeds {
+    match trial {
+      some(day) =>
+        result.counted_to_trial is some(days) and days == countable_days(excluded, start, day)
+      none => result.counted_to_trial is none
+    }
+  }
+
+  var rows = List<Row>(), day = start, counted = 0, deadline = start
   var next = 0  // The first period that isn't over by `day`.
-  while counted < limit {
+  while counted < limit or day < (trial else start) {
     invariant day == start + rows.size and accounts_for_each_day(rows, start, excluded)
-    invariant counted <= limit and counted == countable_days(excluded, start, day)
+    invariant counted == countable_days(excluded, start, day)
     invariant 0 <= next <= excluded.size and every at in 0..next { excluded[at].last < day }
-    invariant if counted == limit { rows.last() is some(row) and not row.is_excluded }
+    invariant if counted < limit {
+      deadline == day
+    } else {
+      is_deadline(deadline, start, limit, excluded)
+        and deadline <= day <= max(deadline, trial else start)
+    }
 
     if day == calendar.last_day { fail BeyondCalendar {} }
     day += 1
+    if counted < limit { deadline = day }
     while next < excluded.size and excluded[next].last < day { next += 1 }
     is_excluded = next < excluded.size and excluded[next].first <= day
     if not is_excluded { counted += 1 }
     rows.push(Row { day, is_excluded, counted })
   }
 
-  rows
+  counted_to_trial =
+    trial.map(last => if last <= start { 0 } else { rows[last - start - 1].counted })
+  Ledger { rows, deadline, counted_to_trial }
 }

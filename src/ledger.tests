@@ -1,13 +1,13 @@
 // Draws the ledger from day 100, with an x for an excluded day and the count for any other.
-fn picture(limit: Limit, spans: [(Day, Day)]) -> Text {
+fn picture(limit: Limit, spans: [(Day, Day)], trial: Day? = none) -> Text {
   excluded = periods.merge(spans.map(((first, last)) => Period { first, last }))
-  count(100, limit, excluded)
+  count(100, limit, excluded, trial).rows
     .map(row => if row.is_excluded { "x" } else { "{row.counted}" })
     .join("")
 }
 
 test "the day of the start isn't counted" {
-  expect count(100, 1, []) == [Row { day: 101, is_excluded: false, counted: 1 }]
+  expect count(100, 1, []).rows == [Row { day: 101, is_excluded: false, counted: 1 }]
 }
 
 test "excluded days push the deadline back, once each" {
@@ -26,6 +26,21 @@ test "a period moves the deadline if it begins on that day, and not if it begins
 }
 
 test "the count can end on the calendar's last day, but not after it" {
-  expect count(calendar.last_day - 2, 2, []).size == 2
+  expect count(calendar.last_day - 2, 2, []).rows.size == 2
   expect count(calendar.last_day - 2, 3, []) fails BeyondCalendar {}
+}
+
+test "the count runs on through a later trial, and the deadline stays" {
+  expect picture(3, [(105, 106)], trial: 102) == "123"
+  expect picture(3, [(105, 106)], trial: 108) == "1234xx56"
+  expect count(100, 3, [Period { first: 104, last: 106 }], each(102, 105, 108)).deadline == 103
+}
+
+test "no days are counted to a trial that's on or before the start" {
+  expect count(100, 3, [], each(99, 100)).counted_to_trial == 0
+  expect count(100, 3, [], 101).counted_to_trial == 1
+}
+
+test "a trial can be on the calendar's last day" {
+  expect count(calendar.last_day - 5, 2, [], calendar.last_day).counted_to_trial == 5
 }

@@ -178,6 +178,10 @@ fn warnings_in(report: Str) -> List<Text> {
   rest.cut_text("\n\n").0.lines().map(line => "{line.trim()}")
 }
 
+fn row_in(report: Str, day: Int) -> Text {
+  report.lines().last_where(line => line.starts_with("  {date(day)} ")) else panic("it has a row")
+}
+
 // The report from its list of periods on, with no mark on the deadline.
 fn count_in(report: Str) -> Text {
   (_, some(rest)) = report.cut_text("\nExcludable periods\n") else panic("there's an arraignment")
@@ -209,7 +213,12 @@ test "any line that's dated after today marks the deadline, and leaves the count
     report = run_command("docket --as-of {date(as_of)}").stdout
     expect report.starts_with(if is_final { "Final" } else { "PROVISIONAL" })
     expect report.lower_ascii().contains("final") == is_final
-    expect report.ends_with(if is_final { "<- deadline\n" } else { "<- PROVISIONAL deadline\n" })
+    expect row_in(report, case.deadline(70, as_of))
+      .ends_with(if is_final { "<- deadline" } else { "<- PROVISIONAL deadline" })
+    if case.expected_verdict(70, as_of) is some(verdict) {
+      expect report.lines()[3].ends_with(verdict + if is_final { "." } else { " (provisional)." })
+    }
+
     expect Exec.stdin_of(0) == if is_final { written } else { "{written} (provisional)" }
 
     set_clock("{date(as_of)}T12:00:00Z")
@@ -730,4 +739,52 @@ test "a trial that's before its order is refused" with scenarios {
     ["2024-03-06 trial set for 2024-03-05"],
     "line 3: a trial can't be before its order",
   )
+}
+
+test "a trial after the deadline is in time if every day since is excluded" with scenarios {
+  docket = """
+    2024-03-04 indictment
+    2024-03-04 first appearance
+    2024-03-07 continuance from 2024-03-08 through 2024-03-12 with findings: counsel is ill
+    2024-03-07 trial set for 2024-03-12
+
+    """
+
+  report = """
+    Final deadline on this docket: Thursday, March 7, 2024
+    The clock started on 2024-03-04. To the deadline: 3 days counted, 0 excluded.
+    As of 2024-03-07: 3 days counted, 0 left.
+    Trial is set for 2024-03-12, with 3 days counted: in time, 0 to spare.
+
+    Warnings
+      Line 3: this period begins after the deadline, and doesn't move it.
+
+    Excludable periods
+      2024-03-08 to 2024-03-12  line 3, continuance of 2024-03-07: counsel is ill
+
+    Merged, so that no day is excluded twice
+      2024-03-08 to 2024-03-12  5 days excluded
+
+    Ledger
+      2024-03-05 Tue  day 1
+      2024-03-06 Wed  day 2
+      2024-03-07 Thu  day 3  <- as of this day  <- deadline
+      2024-03-08 Fri  excluded: continuance of 2024-03-07
+      2024-03-09 Sat  excluded: continuance of 2024-03-07
+      2024-03-10 Sun  excluded: continuance of 2024-03-07
+      2024-03-11 Mon  excluded: continuance of 2024-03-07
+      2024-03-12 Tue  excluded: continuance of 2024-03-07  <- trial
+
+    """
+
+  expect_report(docket, "--as-of 2024-03-07 --limit 3", report)
+}
+
+test "the numbers in the trial's line take commas" with scenarios {
+  with_docket(started + "2026-03-09 trial set for 2032-03-09", [], () => {
+    expect run_without_copy("docket --as-of 2026-03-09").stdout.lines()[3]
+      == "Trial is set for 2032-03-09, with 2,192 days counted: LATE by 2,122."
+    expect run_without_copy("docket --as-of 2026-03-09 --limit 4000").stdout.lines()[3]
+      == "Trial is set for 2032-03-09, with 2,192 days counted: in time, 1,808 to spare."
+  })
 }

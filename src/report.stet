@@ -12,18 +12,19 @@ pub fn write<E>(clock: TrialClock, copy_failed: Bool, add: fn([u8]) fails E) {
     send called or is_opening(piece, clock.deadline, copy_failed)
   }
 
-  // The last line is the deadline's in the ledger, marked if it's provisional.
+  // The last line is a later trial's in the ledger, or else the deadline's, marked if it's
+  // provisional.
   claim if succeeds {
-    last send(piece, _) returned _ and piece.ends_with(ledger_ending(clock.deadline))
+    last send(piece, _) returned _ and piece.ends_with(ledger_ending(clock))
   }
 
   send(summary(clock, copy_failed) + "\nLedger\n", add)
-  prove clock.rows.last() is some(row) and row.day == clock.deadline.day
+  prove clock.rows.last() is some(row) and row.day == clock.last_day()
   for rows in clock.rows.chunks(1000) {
     invariant if _rest.remaining().last() is some(final) {
-      final.last() is some(row) and row.day == clock.deadline.day
+      final.last() is some(row) and row.day == clock.last_day()
     } else {
-      last send(piece, _) returned _ and piece.ends_with(ledger_ending(clock.deadline))
+      last send(piece, _) returned _ and piece.ends_with(ledger_ending(clock))
     }
 
     send(ledger_lines(clock, rows), add)
@@ -39,7 +40,11 @@ spec fn is_opening(text: Str, deadline: Deadline, copy_failed: Bool) -> Bool {
   text.starts_with("{headline(deadline)}\n{notice}The clock started on ")
 }
 
-spec fn ledger_ending(deadline: Deadline) -> Str {
+spec fn ledger_ending(clock: TrialClock) -> Str {
+  if clock.last_day() > clock.deadline.day { "  <- trial\n" } else { deadline_mark(clock.deadline) }
+}
+
+spec fn deadline_mark(deadline: Deadline) -> Str {
   if deadline.is_provisional { "  <- PROVISIONAL deadline\n" } else { "  <- deadline\n" }
 }
 
@@ -86,12 +91,12 @@ fn overview(clock: TrialClock, copy_failed: Bool) -> Text {
   claim is_opening(result, clock.deadline, copy_failed)
 
   notice = if copy_failed { "The deadline was NOT copied to the clipboard.\n" } else { "" }
-  excluded = clock.rows.count(row => row.is_excluded)
+  excluded = clock.rows.count(row => row.day <= clock.deadline.day and row.is_excluded)
   """
     {headline(clock.deadline)}
     {notice}The clock started on {iso(clock.start)}. To the deadline: {days(clock.limit)} counted, {excluded.with_commas()} excluded.
     As of {iso(clock.docket.as_of)}: {progress(clock)}.
-
+    {trial_line(clock)}
     """
 }
 
@@ -103,6 +108,27 @@ fn progress(clock: TrialClock) -> Text {
 
   counted = clock.rows.count(row => row.day <= as_of and not row.is_excluded)
   "{days(counted)} counted, {(clock.limit - counted).with_commas()} left"
+}
+
+fn trial_line(clock: TrialClock) -> Text {
+  (some(trial), some(counted)) = (clock.trial, clock.counted_to_trial) else return ""
+  verdict = timeliness(counted, clock.limit)
+  "Trial is set for {iso(trial.day)}, with {days(counted)} counted: {verdict}{full_stop(clock)}\n"
+}
+
+// A trial after the deadline is still in time if no day has counted since.
+fn timeliness(counted: Int, limit: Int) -> Text {
+  claim result.starts_with(if counted > limit { "LATE by " } else { "in time, " })
+
+  if counted > limit {
+    "LATE by {(counted - limit).with_commas()}"
+  } else {
+    "in time, {(limit - counted).with_commas()} to spare"
+  }
+}
+
+fn full_stop(clock: TrialClock) -> Str {
+  if clock.deadline.is_provisional { " (provisional)." } else { "." }
 }
 
 fn section(title: Str, lines: [Text]) -> Text {
@@ -141,21 +167,22 @@ fn merged_list(clock: TrialClock) -> Text {
   section("Merged, so that no day is excluded twice", lines)
 }
 
-// The days of a period that are after the start and before the deadline.
+// The days of a period that are in the ledger.
 fn days_in_count(clock: TrialClock, period: Period) -> Int {
-  max(min(period.last, clock.deadline.day) - max(period.first - 1, clock.start), 0)
+  max(min(period.last, clock.last_day()) - max(period.first - 1, clock.start), 0)
 }
 
 fn ledger_lines(clock: TrialClock, rows: [Row]) -> Text {
-  claim if rows.last() is some(row) and row.day == clock.deadline.day {
-    result.ends_with(ledger_ending(clock.deadline))
+  claim if rows.last() is some(row) and row.day == clock.last_day() {
+    result.ends_with(ledger_ending(clock))
   }
 
   rows.map(row => ledger_line(clock, row)).join("")
 }
 
 fn ledger_line(clock: TrialClock, row: Row) -> Text {
-  claim if row.day == clock.deadline.day { result.ends_with(ledger_ending(clock.deadline)) }
+  claim if row.day == clock.deadline.day { result.ends_with(deadline_mark(clock.deadline)) }
+  claim if row.day == clock.last_day() { result.ends_with(ledger_ending(clock)) }
 
   var line = "  {iso(row.day)} {calendar.weekday_name(row.day).first_bytes(3)}  "
   if row.is_excluded {
@@ -166,6 +193,7 @@ fn ledger_line(clock: TrialClock, row: Row) -> Text {
   }
 
   if row.day == clock.docket.as_of { line += "  <- as of this day" }
+  if row.day == clock.trial?.day { line += "  <- trial" }
   if row.day == clock.deadline.day {
     line += if clock.deadline.is_provisional {
       "  <- PROVISIONAL deadline"

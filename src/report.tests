@@ -27,7 +27,8 @@ test "the report agrees with a slow count" (
   report = bytes.utf8_lossy()
 
   (top, some(rows)) = report.cut_text("\nLedger\n") else panic("there's no ledger")
-  expected = case.expected_ledger(limit, today)
+  deadline = case.deadline(limit, today)
+  expected = case.expected_ledger(max(deadline, case.trial() else deadline), today)
   expect rows.lines().map(line => shortened(line)) == expected
 
   written = case.expected_deadline(limit, today)
@@ -42,14 +43,14 @@ test "the report agrees with a slow count" (
   // The merged periods' own totals add up to the ledger's.
   totals = top.lines().filter(line => line.starts_with("  ") and line.ends_with(" excluded"))
   expect totals.sum(line => line.words().get(3)?.to_int() else panic("it's a number"))
-    == expected.size - limit
+    == expected.count(line => line.ends_with("x"))
 
   // The overview's figures are the ledger's.
   start = case.start()
   expect top.lines()[1]
-    == "The clock started on {date(start)}. To the deadline: {in_days(limit)} counted, {expected.size - limit} excluded."
+    == "The clock started on {date(start)}. To the deadline: {in_days(limit)} counted, {deadline - start - limit} excluded."
 
-  late = today - start - expected.size
+  late = today - deadline
   used = expected.first_items(today - start).count(line => not line.ends_with("x"))
   standing = if late > 0 {
     "the limit was reached {in_days(late)} ago"
@@ -58,7 +59,27 @@ test "the report agrees with a slow count" (
   }
 
   expect top.lines()[2] == "As of {date(today)}: {standing}."
-  expect rows.ends_with(if open > 0 { "<- PROVISIONAL deadline\n" } else { "<- deadline\n" })
+
+  stop = if open > 0 { " (provisional)." } else { "." }
+  expect top.lines()[3] == match (case.trial(), case.expected_verdict(limit, today)) {
+    (some(trial), some(verdict)) => "Trial is set for {date(trial)}, with {in_days(case.counted_through(trial, today))} counted: {verdict}{stop}"
+    else => ""
+  }
+
+  // Each mark is on its own day's row, and on no other.
+  for at, row in rows.lines() {
+    day = start + 1 + at
+    var marks = List<Str>()
+    if day == today { marks.push("as of this day") }
+    if day == case.trial() { marks.push("trial") }
+    if day == deadline {
+      marks.push(if open > 0 { "PROVISIONAL deadline" } else { "deadline" })
+    }
+
+    expect row.split_text("  <- ").list()[1..] == marks
+  }
+
+  expect rows.ends_with("\n")
 
   // The periods are listed by date. They and the ledger give every ground for excluding a day.
   listed = top.lines().filter(line => line.contains("  line ")).map(line => line.words().list())

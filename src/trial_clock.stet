@@ -2,9 +2,9 @@
 part proofs/trial_clock
 
 import ./calendar { Day }
-import ./docket { Docket }
+import ./docket { Docket, Trial }
 import ./entries { Event }
-import ./ledger { Limit, Row }
+import ./ledger { Ledger, Limit, Row }
 import ./periods { Period, covers }
 import ./statute { Exclusion, excludes, is_unfinished }
 
@@ -19,6 +19,8 @@ pub type TrialClock {
   pub readonly merged: List<Period>,
   pub readonly rows: List<Row>,
   pub readonly deadline: Deadline,
+  pub readonly trial: Trial?,
+  pub readonly counted_to_trial: Int?,
 }
   claim statute.is_start(@docket, @start)
 
@@ -38,14 +40,23 @@ pub type TrialClock {
   claim periods.are_apart(@merged)
   claim every day: Int { covers(@merged, day) == is_excluded(@docket, day) }
 
-  // Each day after the start, through the deadline, is counted or excluded, and never both.
-  claim @rows.size == @deadline.day - @start
+  // Each day after the start, through the deadline or a later trial, is counted or excluded, and
+  // never both.
+  claim @start < @deadline.day
+    and @rows.size == max(@deadline.day, @trial?.day else @start) - @start
     and ledger.accounts_for_each_day(@rows, @start, @merged)
 
-  // The counted days total the limit, and the deadline is the last of them.
-  claim @rows.count(row => not row.is_excluded) == @limit
+  // The counted days through the deadline total the limit, and the deadline is the last of them.
+  claim @rows.count(row => row.day <= @deadline.day and not row.is_excluded) == @limit
     and not is_excluded(@docket, @deadline.day)
   claim days_run(@docket, @start, @deadline.day) == @limit
+
+  // The count to the trial is of the days through the governing trial date that nothing excludes.
+  claim @trial == @docket.trial()
+  claim match @trial {
+    some(trial) => @counted_to_trial is some(days) and days == days_run(@docket, @start, trial.day)
+    none => @counted_to_trial is none
+  }
 
   // The deadline is provisional just when something on the docket began and hasn't ended, or is
   // still to come.
@@ -90,21 +101,40 @@ pub fn TrialClock.new(take docket: Docket, limit: Limit, today: Day) -> TrialClo
 
   merged = periods.merge(exclusions.map(exclusion => exclusion.period))
   proof merging_keeps_the_count(docket, merged, start, calendar.last_day)
-  rows = ledger.count(start, limit, merged)
-  proof merging_keeps_the_count(docket, merged, start, rows[rows.size - 1].day)
+  trial = docket.trial()
+  Ledger { rows, deadline: day, counted_to_trial } =
+    take ledger.count(start, limit, merged, trial?.day)
+  proof merging_keeps_the_count(docket, merged, start, day)
+  proof merging_keeps_the_count(docket, merged, start, trial?.day else start)
   deadline = Deadline {
-    day: rows[rows.size - 1].day,
+    day,
     is_provisional: exclusions.any(exclusion => exclusion.is_open)
       or docket.entries.any(entry => entry.day > today),
   }
 
-  TrialClock { docket, limit, today, start, exclusions, merged, rows, deadline }
+  TrialClock {
+    docket,
+    limit,
+    today,
+    start,
+    exclusions,
+    merged,
+    rows,
+    deadline,
+    trial,
+    counted_to_trial,
+  }
 }
 
-// Apart from continuances without findings, each event on `other` is on some line of `docket`.
+// The day of the ledger's last row.
+pub fn TrialClock.last_day(self) -> Day { max(@deadline.day, @trial?.day else @start) }
+
+// Apart from continuances without findings and trial orders, each event on `other` is on some line
+// of `docket`.
 spec fn has_events_of(docket: Docket, other: Docket) -> Bool {
   every entry in other.entries {
     (entry.event is :continuance(order) and order.findings is none)
+      or entry.event is :trial_set(_)
       or any twin in docket.entries { twin.day == entry.day and twin.event == entry.event }
   }
 }
@@ -113,8 +143,8 @@ spec fn looks_ahead(clock: TrialClock) -> Bool {
   any entry in clock.docket.entries { entry.day > clock.today }
 }
 
-// A continuance without findings never costs the client a day, and nor does the order of the lines,
-// or the day on which the count is made.
+// A continuance without findings never costs the client a day, and nor does a trial date, the
+// order of the lines, or the day on which the count is made.
 pub proof fn same_events_give_the_same_deadline(a: TrialClock, b: TrialClock) {
   require has_events_of(a.docket, b.docket) and has_events_of(b.docket, a.docket)
   require a.docket.as_of == b.docket.as_of and a.limit == b.limit
