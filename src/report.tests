@@ -66,6 +66,9 @@ test "the report agrees with a slow count" (
     else => ""
   }
 
+  has_passed = case.trial() is some(trial) and trial < today
+  expect top.count("this trial date has passed") == if has_passed { 1 } else { 0 }
+
   // Each mark is on its own day's row, and on no other.
   for at, row in rows.lines() {
     day = start + 1 + at

@@ -1,5 +1,6 @@
 // What the lawyer should look at before relying on the deadline.
 import ./calendar { iso }
+import ./docket { Trial }
 import ./entries { Entry, Event, Subject }
 import ./statute { Exclusion, advisement_days, excludes, is_unfinished }
 import ./trial_clock { TrialClock }
@@ -22,7 +23,14 @@ pub fn list(clock: TrialClock) -> List<Text> {
     }
   }
 
-  lines_to_come(clock) + long_periods(clock) + notes_on_count(clock)
+  // A trial date that has passed comes last.
+  claim if clock.trial is some(trial) and trial.day < clock.docket.as_of {
+    result.last() == has_passed(trial)
+  }
+
+  var found = lines_to_come(clock) + long_periods(clock) + notes_on_count(clock)
+  if clock.trial is some(trial) and trial.day < clock.docket.as_of { found.push(has_passed(trial)) }
+  found
 }
 
 spec fn names_each_open_matter(warnings: [Text], clock: TrialClock) -> Bool {
@@ -39,6 +47,10 @@ fn lines_to_come(clock: TrialClock) -> List<Text> {
 
 fn still_to_come(entry: Entry) -> Text {
   "Line {entry.line}: {iso(entry.day)} is still to come, so the deadline is provisional."
+}
+
+fn has_passed(trial: Trial) -> Text {
+  "Line {trial.line}: this trial date has passed. If trial didn't begin then, enter the new date."
 }
 
 fn long_periods(clock: TrialClock) -> List<Text> {

@@ -128,3 +128,15 @@ test "text after an event that takes no name is pointed out, and the line still 
 }
 
 expect warnings_for(["2026-03-09 first appearance: "]) == []
+
+test "the governing trial date is pointed out last, from the day after it" {
+  passed = "Line 1: this trial date has passed. If trial didn't begin then, enter the new date."
+  expect warnings_for(["2026-04-01 trial set for {each("2026-06-01", "2026-06-02")}: 9:30"]) == []
+  expect warnings_for(["2026-04-01 trial set for 2026-05-31"]) == [passed]
+  expect warnings_for(["2026-04-01 trial set for 2026-05-31"], 68)
+    == ["The deadline is on a weekend, and hasn't been moved. See Fed. R. Crim. P. 45(a).", passed]
+  expect warnings_for([
+    "2026-04-01 trial set for 2026-05-01",
+    "2026-04-02 trial set for 2026-06-01",
+  ]) == []
+}
