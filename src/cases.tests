@@ -19,11 +19,16 @@ pub data Case {
   appeared: Offset,
   arraigned: Offset,
   items: List<Item>,
+  objections: List<Bool>,           // whether the item at each position is disputed, if it can be
   trial_orders: Map<Offset, Wait>,  // each order's day, and how long after it the trial is
 }
 
 pub fn date(offset: Int) -> Date {
   Date { year: 2028, month: 1, day: 1 }.plus_days(offset) else panic("offsets are small")
+}
+
+pub fn Case.is_disputed(self, at: Int) -> Bool {
+  @objections.get(at) == true and @items[at] is not :continuance(_, _, _, false)
 }
 
 pub fn Case.events(self) -> List<(Int, Text)> {
@@ -32,20 +37,21 @@ pub fn Case.events(self) -> List<(Int, Text)> {
   events.push((@appeared, "first appearance"))
   events.push((@arraigned, "arraignment"))
   for name, item in @items {
+    mark = if @is_disputed(name) { "disputed " } else { "" }
     match item {
       :motion(filed, briefing, length) => {
-        events.push((filed, "motion filed: {name}"))
+        events.push((filed, "{mark}motion filed: {name}"))
         if briefing is some(n) { events.push((filed + n, "motion submitted: {name}")) }
         if length is some(n) {
           events.push((filed + (briefing else 0) + n, "motion decided: {name}"))
         }
       }
       :exam(ordered, length) => {
-        events.push((ordered, "competency exam ordered: {name}"))
+        events.push((ordered, "{mark}competency exam ordered: {name}"))
         if length is some(n) { events.push((ordered + n, "competency decided: {name}")) }
       }
       :delay(began, length) => {
-        events.push((began, "codefendant delay began: {name}"))
+        events.push((began, "{mark}codefendant delay began: {name}"))
         if length is some(n) { events.push((began + n, "codefendant delay ended: {name}")) }
       }
       :continuance(ordered, wait, length, has_findings) => {
@@ -53,7 +59,7 @@ pub fn Case.events(self) -> List<(Int, Text)> {
         events.push(
           (
             ordered,
-            "continuance from {date(ordered + wait)} through {date(ordered + wait + length)} {findings}",
+            "{mark}continuance from {date(ordered + wait)} through {date(ordered + wait + length)} {findings}",
           )
         )
       }
@@ -95,6 +101,15 @@ pub fn Case.start(self) -> Int { max(@indicted, min(@appeared, @arraigned)) }
 // How many things on the docket exclude this day.
 pub fn Case.grounds(self, day: Int, today: Int) -> Int {
   @items.count(item => item.stops_clock(day, today)) + if day == @arraigned { 1 } else { 0 }
+}
+
+pub fn Case.disputed_grounds(self, day: Int, today: Int) -> Int {
+  var found = 0
+  for at, item in @items {
+    if @is_disputed(at) and item.stops_clock(day, today) { found += 1 }
+  }
+
+  found
 }
 
 pub fn Case.trial(self) -> Int? {

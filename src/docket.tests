@@ -47,6 +47,12 @@ test "an event that would be ambiguous can't be repeated" {
     .starts_with("2: this repeats line 1")
 }
 
+test "a disputed line is the same event as it is without the word" {
+  objected = "2026-04-01 disputed motion filed: x"
+  expect complaint([objected, "2026-04-02 motion decided: x"]) == "accepted"
+  expect complaint([objected, "2026-04-02 motion filed: x"]).starts_with("2: this repeats line 1")
+}
+
 test "appearances and continuances can be repeated" {
   event = each("arraignment", "first appearance", "continuance through 2026-05-01 with findings: x")
   expect complaint(["2026-04-01 {event}", each("2026-04-01 {event}", "2026-04-02 {event}")])

@@ -1,4 +1,5 @@
-// Reads the lines of a docket file, each of which is `DATE EVENT` or `DATE EVENT: TEXT`.
+// Reads the lines of a docket file, each of which is `DATE EVENT` or `DATE EVENT: TEXT`. The word
+// `disputed` may come before the event.
 import unicode
 import ./calendar { Day }
 import ./periods { Period }
@@ -39,7 +40,7 @@ pub type Event =
   | trial_set(Day)  // an order that sets the trial for this day
 
 // `remark` is the text after the colon of an indictment, an appearance or an arraignment.
-pub data Entry { line: Int, day: Day, event: Event, remark: Text = "" }
+pub data Entry { line: Int, day: Day, event: Event, remark: Text = "", is_disputed: Bool = false }
 
 // Something that's wrong with one line of the docket.
 pub data Mistake { line: Int, message: Text }
@@ -99,10 +100,23 @@ fn parse_line(line: Int, text: Str) -> Entry? {
   (date, phrase) = as_seen(head).cut(' ')
   day = parse_date(date)
   after_colon = as_seen(tail else "")
-  event = parse_event(day, (phrase else "").lower_ascii(), after_colon)
+  words = (phrase else "").lower_ascii()
+  is_disputed = words.starts_with("disputed ")
+  event = parse_event(day, words.trim_prefix("disputed "), after_colon)
+  if is_disputed and not can_be_disputed(event) { fail Unreadable { message: disputable_events } }
   remark: Text = if event is :indictment | :appearance | :arraignment { after_colon } else { "" }
-  Entry { line, day, event, remark }
+  Entry { line, day, event, remark, is_disputed }
 }
+
+fn can_be_disputed(event: Event) -> Bool {
+  match event {
+    :began(_) => true
+    :continuance(order) => order.findings is not none
+    :indictment | :appearance | :arraignment | :submitted(_) | :ended(_) | :trial_set(_) => false
+  }
+}
+
+const disputable_events = "only motion filed, competency exam ordered, codefendant delay began and a continuance with findings can be disputed"
 
 // Text that's pasted from a filing can differ from the same text typed in ways that don't show: its
 // kinds of space, invisible characters, and whether an accent is a character of its own.

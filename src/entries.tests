@@ -160,7 +160,7 @@ test "an event can't hide behind an odd line break, and a name can't control the
 }
 
 // One line of each form.
-const forms: [Str; 14] = [
+const forms: [Str; 15] = [
   "1970-01-03 indictment",
   "1970-01-03 information",
   "1970-01-03 first appearance",
@@ -175,7 +175,36 @@ const forms: [Str; 14] = [
   "1970-01-03 continuance through 1970-01-09 with findings: a",
   "1970-01-03 continuance from 1970-01-05 through 1970-01-09 without findings",
   "1970-01-03 trial set for 1970-01-09",
+  "1970-01-03 continuance from 1970-01-05 through 1970-01-09 with findings: a",
 ]
+
+fn disputed(line: Str) -> Text { "{line[..10]} disputed{line[10..]}" }
+
+test "just the lines that begin a matter, or a continuance with findings, can be disputed" {
+  line = each(forms)
+  expect not parse(line)[0].is_disputed
+  if ["filed", "ordered", "began", "with findings"].any(word => line.contains(word)) {
+    expect parse(disputed(line)) == [Entry { ..parse(line)[0], is_disputed: true }]
+  } else {
+    expect complaint(disputed(line)) == "1: {disputable_events}"
+  }
+}
+
+test "\"disputed\" is one word, straight after the date, and is read as it looks" {
+  expect parse("1970-01-03\u{a0} Dis\u{ad}puted\tMotion filed")[0].is_disputed
+  expect not parse("1970-01-03 motion filed: disputed")[0].is_disputed
+  expect complaint("disputed 1970-01-03 motion filed").contains("isn't a date")
+  phrase = each(
+    "disputed",
+    "disputed: motion filed",
+    "disputed disputed motion filed",
+    "disputedmotion filed",
+    "undisputed motion filed",
+    "motion filed disputed",
+  )
+
+  expect complaint("1970-01-03 {phrase}").contains("isn't an event")
+}
 
 // Ways to write the same text that nobody can tell apart on a page.
 type Disguise =

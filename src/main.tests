@@ -392,6 +392,7 @@ type Fault =
   | future_trial_order(Offset)
   | trial_before_order(Offset)
   | second_trial_order(Offset)
+  | disputed_ruling(entries.Kind)
 
 // Returns the lines to add for a fault. All but the last would be fine by themselves.
 fn Fault.lines(self, today: Int) -> List<Text> {
@@ -427,6 +428,7 @@ fn Fault.lines(self, today: Int) -> List<Text> {
     ]
     :missing_findings => ["{now} continuance through {now} with findings"]
     :hidden_line => ["# a note\r{now} motion filed: x"]
+    :disputed_ruling(kind) => ["{now} {kind.began}: x", "{now} disputed {kind.ended}: x"]
     :future_trial_order(days) => ["{date(today + 1)} trial set for {date(today + 1 + days)}"]
     :trial_before_order(days) => ["{date(-1)} trial set for {date(-2 - days)}"]
     :second_trial_order(days) => [
@@ -829,4 +831,11 @@ test "a late trial whose date has passed is counted, marked and pointed out" wit
     """
 
   expect_report(docket, "--as-of 2024-03-14 --limit 3", report)
+}
+
+test "a ruling can't be disputed" with scenarios {
+  expect_refusal(
+    ["2024-03-05 motion filed: detain", "2024-03-06 disputed motion decided: detain"],
+    "line 4: only motion filed, competency exam ordered, codefendant delay began and a continuance with findings can be disputed",
+  )
 }

@@ -138,12 +138,14 @@ fn section(title: Str, lines: [Text]) -> Text {
 fn dates(period: Period) -> Text { "{iso(period.first)} to {iso(period.last)}" }
 
 fn label(exclusion: Exclusion) -> Text {
-  match exclusion.entry.event {
+  name = match exclusion.entry.event {
     :began(subject) => subject.label() + if exclusion.is_open { " (open)" } else { "" }
     :continuance(_) => "continuance of {iso(exclusion.entry.day)}"
     :arraignment => "arraignment"
     else => panic("no other event begins a period")
   }
+
+  if exclusion.entry.is_disputed { "{name} (disputed)" } else { name }
 }
 
 fn period_list(clock: TrialClock) -> Text {

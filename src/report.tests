@@ -2,6 +2,7 @@
 import ./cases { Case, Offset, SmallLimit, date }
 import ./docket { Docket }
 import ./entries
+import ./samples
 
 fn shortened(line: Str) -> Text {
   words = line.words().list()
@@ -92,5 +93,20 @@ test "the report agrees with a slow count" (
     day = "{date(start + 1 + at)}"
     expect listed.count(words => words[0] <= day <= words[2]) == grounds
     expect row.count("excluded: ") + row.count("; ") == grounds
+    expect row.count(" (disputed)") == case.disputed_grounds(start + 1 + at, today)
   }
+}
+
+test "a disputed period's label says so after \"(open)\", and before any findings" {
+  listed = period_list(samples.clock_of([
+    "2026-03-02 indictment",
+    "2026-03-02 first appearance",
+    "2026-04-01 disputed continuance through 2026-04-30 with findings: crowded calendar",
+    "2026-05-01 disputed motion filed: sever",
+  ]))
+
+  expect listed.lines()[1..] == [
+    "  2026-04-01 to 2026-04-30  line 3, continuance of 2026-04-01 (disputed): crowded calendar",
+    "  2026-05-01 to 2026-06-01  line 4, motion \"sever\" (open) (disputed)",
+  ]
 }
