@@ -153,3 +153,13 @@ pub fn Case.expected_verdict(self, limit: Int, today: Int) -> Text? {
   spare = limit - @counted_through(try @trial(), today)
   if spare >= 0 { "in time, {spare} to spare" } else { "LATE by {-spare}" }
 }
+
+// The case as it would be if the items at these positions had never happened.
+pub fn Case.without(self, fallen: [Int]) -> Case {
+  var items = List<Item>()
+  for at, item in @items {
+    if not fallen.has(at) { items.push(item) }
+  }
+
+  Case { ..self, items, objections: [] }
+}

@@ -1,5 +1,6 @@
 // The text that the lawyer reads: the deadline first, and then how it was reached.
 import ./calendar { iso }
+import ./disputes { Objection }
 import ./ledger { Row }
 import ./periods { Period }
 import ./statute { Exclusion }
@@ -67,6 +68,10 @@ fn summary(clock: TrialClock, copy_failed: Bool) -> Text {
   sections = [
     overview(clock, copy_failed),
     section("Warnings", warnings.list(clock)),
+    section(
+      "If disputed periods fall",
+      disputes.objections(clock).map(one => recount_line(clock, one)),
+    ),
     period_list(clock),
     merged_list(clock),
   ]
@@ -114,6 +119,17 @@ fn trial_line(clock: TrialClock) -> Text {
   (some(trial), some(counted)) = (clock.trial, clock.counted_to_trial) else return ""
   verdict = timeliness(counted, clock.limit)
   "Trial is set for {iso(trial.day)}, with {days(counted)} counted: {verdict}{full_stop(clock)}\n"
+}
+
+fn recount_line(clock: TrialClock, objection: Objection) -> Text {
+  name = match objection {
+    :line(line) => "Line {line}"
+    :all => "All"
+  }
+
+  recount = disputes.recount(clock, objection)
+  trial = recount.counted_to_trial.map(counted => ", trial {timeliness(counted, clock.limit)}")
+  "{name}: deadline {iso(recount.deadline)}{trial else ""}{full_stop(clock)}"
 }
 
 // A trial after the deadline is still in time if no day has counted since.

@@ -13,6 +13,12 @@ fn in_days(count: Int) -> Text {
   if count == 1 { "1 day" } else { "{count} days" }
 }
 
+fn report_of(clock: TrialClock) -> Text {
+  var bytes = List<u8>()
+  write(clock, copy_failed: false, piece => bytes.extend(piece))
+  bytes.utf8_lossy()
+}
+
 test "the report agrees with a slow count" (
   case: Case,
   limit: SmallLimit,
@@ -23,9 +29,7 @@ test "the report agrees with a slow count" (
   text = (if is_reversed { case.lines().reversed() } else { case.lines() }).join("\n") + "\n"
   as_of = date(today).day_number()
   clock = TrialClock(Docket(entries.parse(text), as_of), limit, today: as_of)
-  var bytes = List<u8>()
-  write(clock, copy_failed: false, piece => bytes.extend(piece))
-  report = bytes.utf8_lossy()
+  report = report_of(clock)
 
   (top, some(rows)) = report.cut_text("\nLedger\n") else panic("there's no ledger")
   deadline = case.deadline(limit, today)
@@ -109,4 +113,39 @@ test "a disputed period's label says so after \"(open)\", and before any finding
     "  2026-04-01 to 2026-04-30  line 3, continuance of 2026-04-01 (disputed): crowded calendar",
     "  2026-05-01 to 2026-06-01  line 4, motion \"sever\" (open) (disputed)",
   ]
+}
+
+test "each count without disputed periods is the slow count of a docket that never had them" (
+  case: Case,
+  limit: SmallLimit,
+  quiet_days: Offset,
+) {
+  today = case.latest() + quiet_days
+  as_of = date(today).day_number()
+  lines = case.lines()
+  clock = TrialClock(Docket(entries.parse(lines.join("\n")), as_of), limit, today: as_of)
+
+  // The disputed lines are in the same order as their items.
+  var disputed = List<Int>(), falling = List<(Text, List<Int>)>()
+  for at in 0..case.items.size {
+    if case.is_disputed(at) { disputed.push(at) }
+  }
+
+  for at, line in lines {
+    if line.contains("disputed") { falling.push(("Line {at + 1}", [disputed[falling.size]])) }
+  }
+
+  if disputed.size > 1 { falling.push(("All", disputed)) }
+
+  var expected = if disputed.is_empty() { "" } else { "\nIf disputed periods fall\n" }
+  for (name, fallen) in falling {
+    rest = case.without(fallen)
+    expected += "  {name}: deadline {date(rest.deadline(limit, today))}"
+    if rest.expected_verdict(limit, today) is some(verdict) { expected += ", trial {verdict}" }
+    expected += if case.items.any(item => item.is_open()) { " (provisional).\n" } else { ".\n" }
+  }
+
+  report = report_of(clock)
+  expect report.contains("{expected}\nExcludable periods\n")
+  expect report.count("If disputed periods fall") == min(disputed.size, 1)
 }
