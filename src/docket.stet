@@ -58,6 +58,11 @@ pub fn Docket.new(listed: [Entry], as_of: Day) -> Docket {
   for at, entry in listed {
     invariant is_index_of(by_event, listed[..at])
     invariant every done in 0..at { not is_repeat(listed, done) }
+    invariant every day: Day {
+      trial_order_lines.has(day) == any done in 0..at {
+        listed[done].event is :trial_set(_) and listed[done].day == day
+      }
+    }
 
     if by_event.get(entry.event) is some(earlier)
         and advice_on_repeat(entry.event) is some(advice) {

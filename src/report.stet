@@ -13,15 +13,22 @@ pub fn write<E>(clock: TrialClock, copy_failed: Bool, add: fn([u8]) fails E) {
     send called or is_opening(piece, clock.deadline, copy_failed)
   }
 
-  // The last line is a later trial's in the ledger, or else the deadline's, marked if it's
-  // provisional.
+  // The deadline's row is marked, and says if it's provisional.
+  claim if succeeds { has_sent_mark(clock.deadline) }
+
+  // That row is the last line, unless the trial is later.
   claim if succeeds {
     last send(piece, _) returned _ and piece.ends_with(ledger_ending(clock))
   }
 
   send(summary(clock, copy_failed) + "\nLedger\n", add)
   prove clock.rows.last() is some(row) and row.day == clock.last_day()
+  prove clock.rows[clock.deadline.day - clock.start - 1].day == clock.deadline.day
   for rows in clock.rows.chunks(1000) {
+    invariant has_sent_mark(clock.deadline) or any later in _rest.remaining() {
+      any row in later { row.day == clock.deadline.day }
+    }
+
     invariant if _rest.remaining().last() is some(final) {
       final.last() is some(row) and row.day == clock.last_day()
     } else {
@@ -39,6 +46,10 @@ fn send<E>(piece: Str, add: fn([u8]) fails E) { add(piece) }
 spec fn is_opening(text: Str, deadline: Deadline, copy_failed: Bool) -> Bool {
   notice = if copy_failed { "The deadline was NOT copied to the clipboard.\n" } else { "" }
   text.starts_with("{headline(deadline)}\n{notice}The clock started on ")
+}
+
+spec fn has_sent_mark(deadline: Deadline) -> Bool {
+  any send(piece, _) returned _ { piece.contains(deadline_mark(deadline)) }
 }
 
 spec fn ledger_ending(clock: TrialClock) -> Str {
@@ -116,12 +127,18 @@ fn progress(clock: TrialClock) -> Text {
 }
 
 fn trial_line(clock: TrialClock) -> Text {
+  claim if clock.trial is not none and clock.deadline.is_provisional {
+    result.ends_with(" (provisional).\n")
+  }
+
   (some(trial), some(counted)) = (clock.trial, clock.counted_to_trial) else return ""
   verdict = timeliness(counted, clock.limit)
   "Trial is set for {iso(trial.day)}, with {days(counted)} counted: {verdict}{full_stop(clock)}\n"
 }
 
 fn recount_line(clock: TrialClock, objection: Objection) -> Text {
+  claim if clock.deadline.is_provisional { result.ends_with(" (provisional).") }
+
   name = match objection {
     :line(line) => "Line {line}"
     :all => "All"
@@ -191,6 +208,10 @@ fn days_in_count(clock: TrialClock, period: Period) -> Int {
 }
 
 fn ledger_lines(clock: TrialClock, rows: [Row]) -> Text {
+  claim every row in rows {
+    if row.day == clock.deadline.day { result.contains(deadline_mark(clock.deadline)) }
+  }
+
   claim if rows.last() is some(row) and row.day == clock.last_day() {
     result.ends_with(ledger_ending(clock))
   }

@@ -29,6 +29,11 @@ pub type TrialClock {
     if statute.exclusion(@docket, entry) is some(one) { @exclusions.has(one) }
   }
 
+  // There are no others.
+  claim every one in @exclusions {
+    any entry in @docket.entries { statute.exclusion(@docket, entry) == one }
+  }
+
   // Whatever hasn't ended is among the exclusions, as an open one.
   claim every entry in @docket.entries {
     if is_unfinished(@docket, entry) {

@@ -15,13 +15,7 @@ pub fn list(clock: TrialClock) -> List<Text> {
   }
 
   // So is each line that excludes more than 365 days in a row.
-  claim every entry in clock.docket.entries {
-    every day: Int {
-      if excludes(clock.docket, entry, day) and excludes(clock.docket, entry, day + 365) {
-        any warning in result { warning.starts_with("Line {entry.line}: this period is ") }
-      }
-    }
-  }
+  claim names_each_long_period(result, clock)
 
   // A trial date that has passed comes last.
   claim if clock.trial is some(trial) and trial.day < clock.docket.as_of {
@@ -41,6 +35,16 @@ spec fn names_each_open_matter(warnings: [Text], clock: TrialClock) -> Bool {
   }
 }
 
+spec fn names_each_long_period(warnings: [Text], clock: TrialClock) -> Bool {
+  every entry in clock.docket.entries {
+    every day: Int {
+      if excludes(clock.docket, entry, day) and excludes(clock.docket, entry, day + 365) {
+        any warning in warnings { warning.starts_with("Line {entry.line}: this period is ") }
+      }
+    }
+  }
+}
+
 fn lines_to_come(clock: TrialClock) -> List<Text> {
   clock.docket.entries.filter(entry => entry.day > clock.today).map(entry => still_to_come(entry))
 }
@@ -54,6 +58,8 @@ fn has_passed(trial: Trial) -> Text {
 }
 
 fn long_periods(clock: TrialClock) -> List<Text> {
+  claim names_each_long_period(result, clock)
+
   clock.exclusions.filter_map(exclusion => length_warning(exclusion))
 }
 
