@@ -67,15 +67,11 @@ pub fn recount(clock: TrialClock, objection: Objection) -> Recount {
   excluded = remaining(clock, objection)
   proof the_limit_is_reached_no_later(clock, excluded)
   count = ledger.count(clock.start, clock.limit, excluded, clock.trial?.day) catch _ {
-    prove false
+    prove false  // The headline's count reached the limit within the calendar, so this one does.
     panic("with fewer days excluded, the deadline can't be later")
   }
 
-  spec trial = clock.trial?.day else clock.start
-  proof fewer_exclusions_count_more(clock.merged, excluded, clock.start, trial)
-  proof remaining_gives_the_count(clock, objection, excluded, trial)
   proof remaining_gives_the_count(clock, objection, excluded, count.deadline)
-  prove countable_days(excluded, clock.start, count.deadline - 1) == clock.limit - 1
   Recount { deadline: count.deadline, counted_to_trial: count.counted_to_trial }
 }
 

@@ -156,8 +156,6 @@ pub proof fn same_events_give_the_same_deadline(a: TrialClock, b: TrialClock) {
   claim a.deadline.day == b.deadline.day
   claim if looks_ahead(a) == looks_ahead(b) { a.deadline == b.deadline }
 
-  prove a.start == b.start
-
   same_events_exclude_the_same_days(a.docket, b.docket)
   same_events_exclude_the_same_days(b.docket, a.docket)
   same_days_run(a.docket, b.docket, a.start, a.deadline.day)

@@ -29,7 +29,7 @@ proof fn days_run_never_falls(docket: Docket, start: Int, earlier: Int, later: I
   if later > earlier { days_run_never_falls(docket, start, earlier, later - 1) }
 }
 
-pub proof fn merging_keeps_the_count(docket: Docket, merged: [Period], start: Day, last: Day) {
+proof fn merging_keeps_the_count(docket: Docket, merged: [Period], start: Day, last: Day) {
   require every day: Int { covers(merged, day) == is_excluded(docket, day) }
   decreases last - start
   claim ledger.countable_days(merged, start, last) == days_run(docket, start, last)
