@@ -47,3 +47,16 @@ awk 'BEGIN {
 "$PROGRAM" large --no-copy --as-of 2020-01-01 --limit 30352 > out
 [ "$(head -n 1 out)" = 'Final deadline on this docket: Tuesday, December 31, 2019' ] || fail "$(head -n 1 out)"
 [ "$(grep -c '  excluded: ' out)" = 2520 ] || fail 'the large ledger has the wrong excluded days'
+
+# The same docket with the 111 motions of 2019 disputed, and a trial that's a day late.
+sed 's/^\(2019-01-..\) motion filed/\1 disputed motion filed/' large > disputed
+echo '2020-01-01 trial set for 2020-01-01' >> disputed
+"$PROGRAM" disputed --no-copy --as-of 2020-01-01 --limit 30352 > out
+[ "$(head -n 1 out)" = 'Final deadline on this docket: Tuesday, December 31, 2019' ] || fail "$(head -n 1 out)"
+[ "$(grep -c ': deadline 2019-12-31, trial LATE by 1\.$' out)" = 111 ] || fail 'an objection freed a day that another motion covers'
+grep -qx '  All: deadline 2019-12-03, trial LATE by 29\.' out || fail "$(grep '  All: ' out)"
+
+# The latest trial that the calendar allows.
+printf '2026-03-02 indictment\n2026-03-09 arraignment\n2026-03-09 trial set for 9999-12-31\n' > far
+"$PROGRAM" far --no-copy --as-of 2026-03-09 | tail -n 1 > out
+[ "$(cat out)" = '  9999-12-31 Fri  day 2912375  <- trial' ] || fail "$(cat out)"
