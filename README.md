@@ -1,6 +1,6 @@
 # Speedy trial clock
 
-Works out the last day on which a defendant can be brought to trial under the federal Speedy Trial Act, 18 U.S.C. § 3161, from a text file of docket events. It shows the deadline, any warnings and a day-by-day ledger in your pager, and copies the deadline to the clipboard. It does the arithmetic: whether a delay is reasonable, or findings are enough, is for you to judge. NOTES.md lists the readings of the law that it follows.
+Works out the last day on which a defendant can be brought to trial under the federal Speedy Trial Act, 18 U.S.C. § 3161, from a text file of docket events. It shows the deadline, any warnings and a day-by-day ledger in your pager, and copies the deadline to the clipboard. It also checks your trial date, and shows the count without the periods that you dispute. It does the arithmetic: whether a delay is reasonable, or findings are enough, is for you to judge. NOTES.md lists the readings of the law that it follows.
 
 ## Running it
     stet build -o tmp/speedy-trial
@@ -36,6 +36,7 @@ Each line is a date, as YYYY-MM-DD, and an event, as in `2026-03-20 motion filed
 | `codefendant delay began: NAME`, `codefendant delay ended: NAME` | The same. A severance ends the delay |
 | `continuance through DATE with findings: TEXT` | Excludes the line's day through DATE. If it begins later, write `continuance from DATE through DATE …` |
 | `continuance through DATE without findings` | Excludes nothing |
+| `trial set for DATE` | Sets the trial date, and excludes nothing |
 
 NAME ties a matter's lines together, so spell it the same on each, capitals included, and give each motion, exam or delay its own. One of each kind can go without a name.
 
@@ -49,31 +50,60 @@ To try a ruling that you expect, enter it and give a later `--as-of`. Each line 
 
 A period of more than 365 days gets a warning, since a year may be mistyped. It's still excluded, and that warning doesn't make the deadline provisional.
 
+## The trial date
+Enter each order that sets the trial, as in `2024-03-05 trial set for 2024-03-15`. Text after a colon is ignored. The latest dated order governs, wherever it is in the file, and the trial may be after the as-of day. A trial before its own order is refused, and so is the later line of two orders with the same date.
+
+The days after the start that aren't excluded are counted through the trial day, and the trial is late if they exceed the limit. So a trial after the deadline is in time if every day since the deadline is excluded. Under the "As of" line is a line like one of these:
+
+    Trial is set for 2024-03-15, with 9 days counted: LATE by 3.
+    Trial is set for 2024-03-05, with 1 day counted: in time, 5 to spare.
+
+The trial's row in the ledger is marked `<- trial`. If it's after the deadline, the ledger runs on to it, and so do the merged periods' "days excluded". A trial date that's before the as-of day gets a warning.
+
+## Disputed periods
+To mark a period that you object to, write `disputed` after its line's date, as in `2024-03-06 disputed motion filed: detain`. It's allowed on `motion filed`, `competency exam ordered`, `codefendant delay began` and a continuance with findings, and refused on any other line.
+
+The period is still excluded, since the court hasn't agreed with you, and is labeled `(disputed)`. The report gives the count without each such period alone and, if there are several, without them all:
+
+    If disputed periods fall
+      Line 3: deadline 2024-03-12, trial in time, 0 to spare.
+      Line 4: deadline 2024-03-11, trial LATE by 1.
+      All: deadline 2024-03-08, trial LATE by 4.
+
+A day that any remaining period covers stays excluded, so an objection may be worth nothing. Without a trial date, each line stops after the deadline. When the headline is provisional, these lines and the trial's say `(provisional)` too. Neither a trial date nor a dispute moves the headline's date or the clipboard's.
+
 ## What's proved
 **Reading the docket**
 - No line is skipped. Each one that isn't blank or a comment becomes one event, or the docket is refused at the first line that can't be understood. What a line means, and which lines can be understood, is only tested.
-- Those events are refused exactly when one is dated after the as-of day, repeats one that can only happen once, or submits or ends a matter that hasn't begun by then, or ends it before it was submitted. The refusal has the line of such an event.
+- Those events are refused exactly when one is dated after the as-of day, repeats one that can only happen once, is a second trial order of the same date, or submits or ends a matter that hasn't begun by then, or ends it before it was submitted. The refusal has the line of such an event.
 - Otherwise there's a deadline, unless the clock hasn't started or the limit isn't reached by the end of the year 9999. That the command adds no refusal of its own to a docket that it has read is only tested.
 
 **The count,** given the events as they were read
 - The clock starts on the first day by which there has been both an indictment and an appearance.
 - The merged periods never overlap, and cover exactly the days that some event excludes.
-- Each day after the start, through the deadline, is in the count once, as counted or as excluded. The counted days total exactly the limit, and the deadline is the last of them.
-- A continuance without findings excludes nothing. Two accepted dockets that differ only in such continuances, or in the order of their lines, have their deadline on the same date for the same as-of day and limit, whatever today is.
+- Each day after the start, through the deadline or a later trial, is in the count once, as counted or as excluded. The counted days through the deadline total exactly the limit, and the deadline is the last of them.
+- A continuance without findings excludes nothing. Two accepted dockets that differ only in such continuances, in trial orders, in which events are disputed, or in the order of their lines, have their deadline on the same date for the same as-of day and limit, whatever today is.
 - The deadline is provisional exactly when something is open or a line is dated after today. The list of warnings has one for each open matter and each such line.
 - The list also has one for each line that excludes more than 365 days. The length that it gives, and that no shorter period gets one, are only tested.
+
+**The trial and disputed periods,** given the events as they were read
+- The trial date is that of the latest dated order. The count to it is of the days after the start, through that day, that no event excludes. If it's before the as-of day, the list of warnings ends with that.
+- The list of objections has each disputed line, and "All" exactly when there are two or more.
+- In the count without a disputed period, or without them all, a day is excluded exactly when some remaining event excludes it. Its deadline is the day on which the limit is reached, and is never later than the headline's. Its count to the trial is of the days that aren't excluded in it, and is never lower than the docket's own.
+- The verdict on a count begins with `LATE` if it exceeds the limit, and with `in time` if it doesn't. The trial's line and each objection's are marked `(provisional)` whenever the headline is.
+- That the report prints these lines, in order and each with its own dates, count and verdict, is only tested.
 
 **What you get**
 - The report, and whatever is copied, come from one count: that of the file you named, with your limit and as-of day. They're provisional if a line is dated after today, whatever `--as-of` says. Finding today's date is only tested.
 - What's copied is the deadline alone if it's final. If it's provisional, it begins with the deadline and ends with `(provisional)`. A run that succeeds has tried to copy it, except under `--no-copy`, which never does. A message on the copy is printed even if the report fails. Its words, and that a closed pipe doesn't end the command first, are only tested.
-- The report begins with its headline, which runs from `PROVISIONAL` or `Final`, whichever is true, to the deadline's date. A whole report ends with `<- PROVISIONAL deadline` or `<- deadline` to match. The line under the headline says that the deadline was NOT copied exactly when the copy was tried and failed. The rest of its text is only tested, including that the warnings are printed and that nothing else calls a provisional deadline final.
+- The report begins with its headline, which runs from `PROVISIONAL` or `Final`, whichever is true, to the deadline's date. A whole report has `<- PROVISIONAL deadline` or `<- deadline` to match. It ends with that, or with `<- trial` if the trial is later. The line under the headline says that the deadline was NOT copied exactly when the copy was tried and failed. The rest of its text is only tested, including that the warnings are printed and that nothing else calls a provisional deadline final.
 
 These proofs don't rule out a crash, and they take the writing of a date in words on trust.
 
-**Checked on every run:** the file is UTF-8, a continuance doesn't end before it begins, its findings have a visible letter or digit and aren't one of the five refused words, and the limit is at least 1.
+**Checked on every run:** the file is UTF-8, a trial isn't before its order, only the four kinds of line are disputed, a continuance doesn't end before it begins, its findings have a visible letter or digit and aren't one of the five refused words, and the limit is at least 1.
 
 **Only tested,** besides what's named above: reading the options, writing out dates, the other warnings, the order of them all, the messages and exit codes, and getting the text to the pager and the clipboard (with stand-ins for both).
-- On generated dockets, the report and the clipboard are compared with a separate, slow count.
+- On generated dockets, the report and the clipboard are compared with a separate, slow count. The count without a disputed period is compared with the slow count of a docket that never had it.
 - A fault that's planted in a generated docket has to give its line and no deadline. Each form of line is also tried with a character or a word lost or added at each place before its colon, and with spaces, accents and invisible characters that don't change how it looks.
 - The five words that aren't findings are tried in generated capitals and punctuation, and with a letter or digit added.
 - Each date from 1970 through 2100 is compared with a calendar that's kept by hand.
