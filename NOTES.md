@@ -1,7 +1,7 @@
 # Notes
 
 ## Open questions about the spec
-1. The ticket says that the numbers in the trial's line, and under "If disputed periods fall", take commas. Does that include a line's number? I took it to mean counts of days, so it's `Line 1200: deadline 2024-03-11, trial LATE by 1,200.`, as in the warnings.
+1. The ticket for `--brief` has no mark for a provisional deadline, on the line or the clipboard, but rules 5 and 8 need one. I kept the rules: such a line ends with ` (provisional).`, and the clipboard gets `2024-03-11 (provisional)`. Does your calendar take that? A bare date there would mean changing both rules.
 
 ## Rules that must always hold
 1. No day is excluded twice: merged excludable periods never overlap.
@@ -17,6 +17,7 @@
 11. A trial is called late exactly when the days counted through its day exceed the limit, also in each count without disputed periods.
 12. A period that falls frees exactly the days that no remaining period covers, so its deadline is never later than the headline's.
 13. Trial dates and disputes never move the headline's date, or the clipboard's.
+14. The brief line gives the same deadline, counts and verdict as the full report.
 
 ## Other rules that a user would notice
 - The federal Speedy Trial Act, 18 U.S.C. § 3161, applies, with its limit of 70 days.
@@ -40,4 +41,7 @@
 - A period's length, for the warning on more than 365 days, is as it's listed before merging, with both ends. That includes an open period, and days before the start or after the deadline.
 - Warnings of lines that are still to come are first, and then those of long periods, each in order of line number. The others follow, and that of a trial date which has passed is last.
 - A continuance without findings, a period that begins after the deadline, and a deadline on a weekend each get a warning. Holidays aren't known.
+- Counts of days and of warnings take commas, and a line's number doesn't.
+- With `--brief` there's no report, so only the message on standard error says how the copy went. The line is the same either way.
+- In the brief line, a control character, a direction mark or a byte that isn't UTF-8 in the docket's name is shown as `�`, so that each docket has just one line.
 - A docket that has a control character other than a tab is refused, even in a comment. So is one that isn't UTF-8, whose clock hasn't started, or whose deadline is after the year 9999.
