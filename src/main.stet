@@ -24,14 +24,15 @@ claim before user.any_copy(text) {
   }
 }
 
-// The same goes for the report. Apart from it, only --help prints to standard output.
-claim before show(clock, _) { was_asked_for(clock) }
+// The same goes for the report or the brief line. Apart from them, only --help prints to standard
+// output.
+claim before show(clock, _, _) { was_asked_for(clock) }
 claim never uses report.write except [show]
 claim never uses programs except [user.any_copy, user.any_pager]
 claim never uses Stdout except [show, cli.read, cli.report]
 
 // The report says that the copy failed exactly when it was tried and failed, so it's tried first.
-claim before show(_, copy_failed) { copy_failed == (user.any_copy returned false) }
+claim before show(_, _, copy_failed) { copy_failed == (user.any_copy returned false) }
 claim before user.any_copy(_) { not show called }
 
 // This is the count of the file that the command line names, with its limit and its as-of day.
@@ -65,6 +66,7 @@ data Options {
   as_of: Date?,                                 // count as of this day, YYYY-MM-DD, and not today
   limit: ledger.Limit = statute.days_to_trial,  // the days that the statute allows
   no_copy: Bool,                                // leave the clipboard alone
+  brief: Bool,                                  // print one line in place of the report
 }
 
 Options is cli.Cli {
@@ -119,21 +121,27 @@ fn count(text: Str, as_of: Day, limit: ledger.Limit, today: Day) -> TrialClock {
   }
 }
 
-fn show(clock: TrialClock, copy_failed: Bool) {
+fn show(clock: TrialClock, options: Options, copy_failed: Bool) {
   claim before report.write(shown, says_failed, _) {
     identical(shown, clock) and says_failed == copy_failed
   }
 
-  // any_pager can print to a pipe too, but it ends the program on the spot if the pipe is closed.
-  if Terminal.is_terminal(:output) {
+  if options.brief {
+    io.write_stdout(report.brief(clock, options.docket.text())) catch e { fail not_printed(e) }
+  } else if Terminal.is_terminal(:output) {
+    // any_pager can print to a pipe too, but it ends the program on the spot if the pipe is closed.
     user.any_pager(add => report.write(clock, copy_failed, add)) catch e {
       fail incomplete(:output_lost, "{e}")
     }
   } else {
     report.write(clock, copy_failed, piece => io.write_stdout(piece)) catch e {
-      fail incomplete(if e.reason is :closed { :reader_left } else { :output_lost }, "{e}")
+      fail not_printed(e)
     }
   }
+}
+
+fn not_printed(error: io.Error) -> Failure {
+  incomplete(if error.reason is :closed { :reader_left } else { :output_lost }, "{error}")
 }
 
 fn incomplete(exit: Exit, reason: Str) -> Failure {
@@ -157,7 +165,14 @@ fn copy_deadline(clock: TrialClock) -> CopyOutcome {
 fn run(options: Options) {
   claim if options.no_copy { user.any_copy never called }
   claim if succeeds and not options.no_copy { user.any_copy called }
-  claim if succeeds { user.any_pager returned _ or report.write returned _ }
+  claim if succeeds {
+    if options.brief {
+      io.write_stdout returned _
+    } else {
+      user.any_pager returned _ or report.write returned _
+    }
+  }
+
   claim count.calls.size <= 1
 
   // However the report ends, the user is told how the copy went.
@@ -173,13 +188,13 @@ fn run(options: Options) {
   today = find_today(has_as_of: options.as_of is not none)
   as_of = options.as_of?.day_number() else today
   clock = count(text, as_of, options.limit, today)
-  if options.no_copy { return show(clock, copy_failed: false) }
+  if options.no_copy { return show(clock, options, copy_failed: false) }
 
   // The copy comes first, so that it can be pasted while the pager is open. The message on it
   // comes last, so that the pager doesn't scroll it away.
   outcome = copy_deadline(clock)
   closing = "speedy-trial: {outcome.message}"
-  show(clock, outcome.has_failed) catch failure {
+  show(clock, options, outcome.has_failed) catch failure {
     io.print_error(closing)
     fail failure
   }

@@ -1,4 +1,5 @@
 // The text that the lawyer reads: the deadline first, and then how it was reached.
+import printf
 import ./calendar { iso }
 import ./disputes { Objection }
 import ./ledger { Row }
@@ -58,6 +59,20 @@ spec fn ledger_ending(clock: TrialClock) -> Str {
 
 spec fn deadline_mark(deadline: Deadline) -> Str {
   if deadline.is_provisional { "  <- PROVISIONAL deadline\n" } else { "  <- deadline\n" }
+}
+
+// One line in place of the report. It begins with the deadline, so that a list of them sorts by
+// date.
+pub fn brief(clock: TrialClock, docket_name: Str) -> Text {
+  name = printf.replace_control_chars(docket_name)
+  var line = "{iso(clock.deadline.day)}  {name}: {progress(clock)}"
+  if clock.counted_to_trial is some(counted) {
+    line += "; trial {timeliness(counted, clock.limit)}"
+  }
+
+  to_read = warnings.list(clock).size
+  if to_read > 0 { line += "; {to_read.with_noun("warning")}" }
+  "{line}{full_stop(clock)}\n"
 }
 
 // What goes on the clipboard. The mark goes with the date, since a filing has none of the report.
