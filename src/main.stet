@@ -20,7 +20,14 @@ import ./trial_clock { TrialClock }
 // Nothing reaches the clipboard but the deadline that was asked for, marked if it's provisional.
 claim before user.any_copy(text) {
   any count returned clock {
-    was_asked_for(clock) and text == report.for_filing(clock.deadline)
+    was_asked_for(clock) and any cli.read<Options>(_, _, _, _, _) returned options {
+      text
+        == if options.brief {
+          report.for_calendar(clock.deadline)
+        } else {
+          report.for_filing(clock.deadline)
+        }
+    }
   }
 }
 
@@ -150,8 +157,13 @@ fn incomplete(exit: Exit, reason: Str) -> Failure {
 
 data CopyOutcome { has_failed: Bool, message: Text }
 
-fn copy_deadline(clock: TrialClock) -> CopyOutcome {
-  text = report.for_filing(clock.deadline)
+fn copy_deadline(clock: TrialClock, is_brief: Bool) -> CopyOutcome {
+  text = if is_brief {
+    report.for_calendar(clock.deadline)
+  } else {
+    report.for_filing(clock.deadline)
+  }
+
   has_failed = not user.any_copy(text)
   message = if has_failed {
     "couldn't reach the clipboard, so the deadline was NOT copied: {text}"
@@ -176,7 +188,7 @@ fn run(options: Options) {
   claim count.calls.size <= 1
 
   // However the report ends, the user is told how the copy went.
-  claim after copy_deadline(_) returned outcome {
+  claim after copy_deadline(_, _) returned outcome {
     any io.print_error(said) returned _ { said.ends_with(outcome.message) }
   }
 
@@ -192,7 +204,7 @@ fn run(options: Options) {
 
   // The copy comes first, so that it can be pasted while the pager is open. The message on it
   // comes last, so that the pager doesn't scroll it away.
-  outcome = copy_deadline(clock)
+  outcome = copy_deadline(clock, options.brief)
   closing = "speedy-trial: {outcome.message}"
   show(clock, options, outcome.has_failed) catch failure {
     io.print_error(closing)

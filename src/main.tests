@@ -269,6 +269,10 @@ test "what's copied and shown is the slow count for that file, day and limit" (
     headline = outcome.stdout.lines()[0]
     expect headline.starts_with(if is_open { "PROVISIONAL" } else { "Final" })
     expect headline.ends_with(written)
+
+    in_digits = "{date(case.deadline(limit, today))}"
+    expect run_command("docket --brief --limit {limit}").stdout.starts_with("{in_digits}  docket: ")
+    expect Exec.stdin_of(1) == if is_open { "{in_digits} (provisional)" } else { in_digits }
   })
 }
 
@@ -372,6 +376,7 @@ test "the clipboard is left alone after a mistake, or on request" with scenarios
   with_docket(doe, ["DISPLAY=:0"], () => {
     expect run_command("docket --as-of 2026-08-01").exit_code == 1
     expect run_command("docket --as-of 2026-09-01 --no-copy").exit_code == 0
+    expect run_command("docket --as-of 2026-09-01 --no-copy --brief").exit_code == 0
     expect Exec.calls == []
   })
 }
@@ -1144,6 +1149,37 @@ test "the brief line says what the report does, and has the slow count's deadlin
     expect run_without_copy("{command} --brief") == CommandResult {
       stdout: "{date(case.deadline(limit, as_of))}  docket: {parts.join("; ")}{mark}.\n",
     }
+  })
+}
+
+test "with --brief, the deadline is copied as YYYY-MM-DD, with its mark if it's provisional"
+    with scenarios {
+  (lines, expected) = each(
+    ("", "2026-05-18"),
+    ("2026-04-01 motion filed", "2026-05-20 (provisional)"),
+    ("2026-04-01 motion filed\n2026-04-02 motion decided", "2026-05-20 (provisional)"),
+  )
+
+  with_docket(started + lines, ["DISPLAY=:0"], () => {
+    Exec.only_scripts = true
+    Exec.register("xclip", Script { steps: [:read_to_end] })
+    set_clock("2026-04-01T12:00:00Z")
+    outcome = run_command("docket --brief --as-of 2026-04-02")
+    expect outcome.exit_code == 0 and Exec.calls.size == 1 and Exec.stdin_of(0) == expected
+    expect outcome.stderr == "speedy-trial: copied to the clipboard: {expected}\n"
+  })
+}
+
+test "with --brief, a failed copy is reported beside the line, or if the reader goes away"
+    with scenarios {
+  said = "speedy-trial: couldn't reach the clipboard, so the deadline was NOT copied: 2026-05-18\n"
+  with_docket(started, [], () => {
+    expect run_command("docket --brief --as-of 2026-03-10")
+      == CommandResult { stdout: "2026-05-18  docket: 1 day counted, 69 left.\n", stderr: said }
+
+    process = start_command("docket --brief --as-of 2026-03-10")
+    process.close_output()
+    expect process.wait_for_exit(1m) == 141 and process.stderr() == said
   })
 }
 

@@ -88,6 +88,19 @@ pub fn for_filing(deadline: Deadline) -> Text {
   if deadline.is_provisional { "{date} (provisional)" } else { date }
 }
 
+// What goes on the clipboard with the brief line. A calendar has none of the report either.
+pub fn for_calendar(deadline: Deadline) -> Text {
+  claim result.starts_with(iso(deadline.day))
+  claim if deadline.is_provisional {
+    result.ends_with(" (provisional)")
+  } else {
+    result == iso(deadline.day)
+  }
+
+  date = iso(deadline.day)
+  if deadline.is_provisional { "{date} (provisional)" } else { date }
+}
+
 fn summary(clock: TrialClock, copy_failed: Bool) -> Text {
   claim is_opening(result, clock.deadline, copy_failed)
 
