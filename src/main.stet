@@ -33,7 +33,11 @@ claim before user.any_copy(text) {
 
 // The same goes for the report or the brief line. Apart from them, only --help prints to standard
 // output.
-claim before show(clock, _, _) { was_asked_for(clock) }
+claim before show(clock, options, _) {
+  was_asked_for(clock)
+    and any cli.read<Options>(_, _, _, _, _) returned given { identical(given, options) }
+}
+
 claim never uses report.write except [show]
 claim never uses programs except [user.any_copy, user.any_pager]
 claim never uses Stdout except [show, cli.read, cli.report]
@@ -132,6 +136,14 @@ fn show(clock: TrialClock, options: Options, copy_failed: Bool) {
   claim before report.write(shown, says_failed, _) {
     identical(shown, clock) and says_failed == copy_failed
   }
+
+  // The brief line is all that's printed, and it's never paged.
+  claim if options.brief { user.any_pager never called }
+  claim if options.brief and succeeds {
+    io.printed() == report.brief(clock, options.docket.text()).bytes
+  }
+
+  claim if not options.brief { report.brief never called }
 
   if options.brief {
     io.write_stdout(report.brief(clock, options.docket.text())) catch e { fail not_printed(e) }

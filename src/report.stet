@@ -14,6 +14,9 @@ pub fn write<E>(clock: TrialClock, copy_failed: Bool, add: fn([u8]) fails E) {
     send called or is_opening(piece, clock.deadline, copy_failed)
   }
 
+  // It has the count and the verdict that the brief line has too.
+  claim before send(piece, _) { send called or has_count_and_verdict(piece, clock) }
+
   // The deadline's row is marked, and says if it's provisional.
   claim if succeeds { has_sent_mark(clock.deadline) }
 
@@ -49,6 +52,13 @@ spec fn is_opening(text: Str, deadline: Deadline, copy_failed: Bool) -> Bool {
   text.starts_with("{headline(deadline)}\n{notice}The clock started on ")
 }
 
+spec fn has_count_and_verdict(text: Str, clock: TrialClock) -> Bool {
+  text.contains(": {progress(clock)}.\n")
+    and if clock.counted_to_trial is some(counted) {
+      text.contains(" counted: {timeliness(counted, clock.limit)}")
+    }
+}
+
 spec fn has_sent_mark(deadline: Deadline) -> Bool {
   any send(piece, _) returned _ { piece.contains(deadline_mark(deadline)) }
 }
@@ -64,6 +74,15 @@ spec fn deadline_mark(deadline: Deadline) -> Str {
 // One line in place of the report. It begins with the deadline, so that a list of them sorts by
 // date.
 pub fn brief(clock: TrialClock, docket_name: Str) -> Text {
+  // It has the report's deadline, count and verdict, and is marked if they're provisional.
+  claim result.starts_with("{iso(clock.deadline.day)}  ")
+  claim result.contains(": {progress(clock)}")
+  claim if clock.counted_to_trial is some(counted) {
+    result.contains("; trial {timeliness(counted, clock.limit)}")
+  }
+
+  claim if clock.deadline.is_provisional { result.ends_with(" (provisional).\n") }
+
   name = printf.replace_control_chars(docket_name)
   var line = "{iso(clock.deadline.day)}  {name}: {progress(clock)}"
   if clock.counted_to_trial is some(counted) {
@@ -103,6 +122,7 @@ pub fn for_calendar(deadline: Deadline) -> Text {
 
 fn summary(clock: TrialClock, copy_failed: Bool) -> Text {
   claim is_opening(result, clock.deadline, copy_failed)
+  claim has_count_and_verdict(result, clock)
 
   sections = [
     overview(clock, copy_failed),
@@ -133,6 +153,7 @@ fn days(count: Int) -> Text { count.with_noun("day", "days") }
 
 fn overview(clock: TrialClock, copy_failed: Bool) -> Text {
   claim is_opening(result, clock.deadline, copy_failed)
+  claim has_count_and_verdict(result, clock)
 
   notice = if copy_failed { "The deadline was NOT copied to the clipboard.\n" } else { "" }
   excluded = clock.rows.count(row => row.day <= clock.deadline.day and row.is_excluded)
