@@ -30,6 +30,10 @@ code=0
 "$PROGRAM" docket --no-copy > /dev/full 2> err || code=$?
 [ "$code" = 3 ] || fail "lost output exited with $code"
 
+code=0
+"$PROGRAM" docket --brief --no-copy > /dev/full 2> err || code=$?
+[ "$code" = 3 ] || fail "a lost brief line exited with $code"
+
 # This ledger is more than a pipe holds, so head leaves before its end.
 PATH=/nowhere "$PROGRAM" docket --as-of 2026-06-01 --limit 100000 2> err | head -n 1 > out
 grep -q 'NOT copied' err || fail 'a closed pipe hid the failed copy'
@@ -60,3 +64,16 @@ grep -qx '  All: deadline 2019-12-03, trial LATE by 29\.' out || fail "$(grep ' 
 printf '2026-03-02 indictment\n2026-03-09 arraignment\n2026-03-09 trial set for 9999-12-31\n' > far
 "$PROGRAM" far --no-copy --as-of 2026-03-09 | tail -n 1 > out
 [ "$(cat out)" = '  9999-12-31 Fri  day 2912375  <- trial' ] || fail "$(cat out)"
+
+"$PROGRAM" far --brief --no-copy --as-of 2026-03-09 > out
+[ "$(cat out)" = '2026-05-18  far: 0 days counted, 70 left; trial LATE by 2,912,305.' ] || fail "$(cat out)"
+
+# A list of brief lines sorts by date. The option can come before the docket.
+for client in docket disputed; do
+  "$PROGRAM" --brief "$client" --no-copy --as-of 2026-06-01 --limit 30352
+done | sort > out
+cat > expected <<'END'
+2019-12-31  disputed: the limit was reached 2,344 days ago; trial LATE by 1; 1 warning.
+2109-06-16  docket: 22 days counted, 30,330 left; 3 warnings (provisional).
+END
+diff expected out || fail 'the brief lines are wrong'
