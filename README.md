@@ -19,8 +19,22 @@ and the clipboard gets `September 23, 2026 (provisional)`. Once nothing is open 
 | `--as-of DATE` | Count as of this day, and not today |
 | `--limit DAYS` | Use another limit than 70 days |
 | `--no-copy` | Leave the clipboard alone |
+| `--brief` | Print one line in place of the report, and copy the deadline as YYYY-MM-DD |
 
 The pager is `less`, or what `PAGER` names. On Linux, copying needs `wl-copy`, `xclip` or `xsel`. The exit code is 1 for a docket that can't be counted, 2 for a bad option or file, or a bad time zone without `--as-of`, 3 if the report couldn't be shown, and 141 if a pipe closed before its end. After the report, whole or not, the command says whether the deadline was copied. If only the copy fails, it exits with 0.
+
+## One line for each client
+With `--brief`, the command prints one line, with no pager. It begins with the deadline, so a list sorts by date:
+
+    for docket in *.txt; do speedy-trial "$docket" --brief --no-copy; done | sort
+
+    2024-03-07  poe.txt: the limit was reached 7 days ago; 2 warnings.
+    2024-03-17  roe.txt: 2 days counted, 4 left; trial LATE by 2; 1 warning.
+    2024-03-18  doe.txt: 2 days counted, 4 left.
+
+After the docket's name come the count from the report's "As of" line, the verdict on any trial date, and the number of warnings if there are any. Run it without `--brief` to read them, or to see the counts without disputed periods. A docket that's refused gets its usual message and exit code, and no line.
+
+The clipboard gets the deadline as `2024-03-18`. A provisional deadline keeps its mark: its line ends with `(provisional).`, and the clipboard gets `2024-03-18 (provisional)`. The message on whether it was copied goes to standard error, so it stays out of your list.
 
 ## The docket
 Each line is a date, as YYYY-MM-DD, and an event, as in `2026-03-20 motion filed: suppress`. The lines can be in any order, and those that begin with `#` are comments. [examples/doe.txt](examples/doe.txt) is a whole docket.
@@ -94,16 +108,17 @@ A day that any remaining period covers stays excluded, so an objection may be wo
 - That the report prints these lines, in order and each with its own dates, count and verdict, is only tested.
 
 **What you get**
-- The report, and whatever is copied, come from one count: that of the file you named, with your limit and as-of day. They're provisional if a line is dated after today, whatever `--as-of` says. Finding today's date is only tested.
-- What's copied is the deadline alone if it's final. If it's provisional, it begins with the deadline and ends with `(provisional)`. A run that succeeds has tried to copy it, except under `--no-copy`, which never does. A message on the copy is printed even if the report fails. Its words, and that a closed pipe doesn't end the command first, are only tested.
+- The report or the brief line, and whatever is copied, come from one count: that of the file you named, with your limit and as-of day. They're provisional if a line is dated after today, whatever `--as-of` says. Finding today's date is only tested.
+- What's copied is the deadline alone if it's final, in words or, with `--brief`, as YYYY-MM-DD. If it's provisional, it begins with the deadline and ends with `(provisional)`. A run that succeeds has tried to copy it, except under `--no-copy`, which never does. A message on the copy is printed even if the report fails. Its words, and that a closed pipe doesn't end the command first, are only tested.
 - The report begins with its headline, which runs from `PROVISIONAL` or `Final`, whichever is true, to the deadline's date. A whole report has `<- PROVISIONAL deadline` or `<- deadline` to match. It ends with that, or with `<- trial` if the trial is later. The line under the headline says that the deadline was NOT copied exactly when the copy was tried and failed. The rest of its text is only tested, including that the warnings are printed and that nothing else calls a provisional deadline final.
+- With `--brief`, no pager is started, and a run that succeeds has printed the brief line. It begins with the report's deadline, has the same "As of" count and trial verdict as the report, and ends with `(provisional).` if the deadline is provisional. The figures in that "As of" count are only tested. So is the rest of the line, including the docket's name, the number of warnings, and that a final deadline has no mark.
 
-These proofs don't rule out a crash, and they take the writing of a date in words on trust.
+These proofs don't rule out a crash, and they take the writing of a date, in words or as YYYY-MM-DD, on trust.
 
 **Checked on every run:** the file is UTF-8, a trial isn't before its order, only the four kinds of line are disputed, a continuance doesn't end before it begins, its findings have a visible letter or digit and aren't one of the five refused words, and the limit is at least 1.
 
 **Only tested,** besides what's named above: reading the options, writing out dates, the other warnings, the order of them all, the messages and exit codes, and getting the text to the pager and the clipboard (with stand-ins for both).
-- On generated dockets, the report and the clipboard are compared with a separate, slow count. The count without a disputed period is compared with the slow count of a docket that never had it.
+- On generated dockets, the report and the clipboard are compared with a separate, slow count. The count without a disputed period is compared with the slow count of a docket that never had it. The brief line is compared with both the slow count and the report.
 - A fault that's planted in a generated docket has to give its line and no deadline. Each form of line is also tried with a character or a word lost or added at each place before its colon, and with spaces, accents and invisible characters that don't change how it looks.
 - The five words that aren't findings are tried in generated capitals and punctuation, and with a letter or digit added.
 - Each date from 1970 through 2100 is compared with a calendar that's kept by hand.
