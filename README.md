@@ -87,37 +87,51 @@ The period is still excluded, since the court hasn't agreed with you, and is lab
 A day that any remaining period covers stays excluded, so an objection may be worth nothing. Without a trial date, each line stops after the deadline. When the headline is provisional, these lines and the trial's say `(provisional)` too. Neither a trial date nor a dispute moves the headline's date or the clipboard's.
 
 ## What's proved
-**Reading the docket**
-- No line is skipped. Each one that isn't blank or a comment becomes one event, or the docket is refused at the first line that can't be understood. What a line means, and which lines can be understood, is only tested.
-- Those events are refused exactly when one is dated after the as-of day, repeats one that can only happen once, is a second trial order of the same date, or submits or ends a matter that hasn't begun by then, or ends it before it was submitted. The refusal has the line of such an event.
-- Otherwise there's a deadline, unless the clock hasn't started or the limit isn't reached by the end of the year 9999. That the command adds no refusal of its own to a docket that it has read is only tested.
+The proofs are about the count. What each line of the docket means is only tested, and so is most of the text that you read: see "Only tested" below. The proofs don't rule out a crash.
 
-**The count,** given the events as they were read
+**Reading the docket**
+- No line is skipped. Each one that isn't blank or a comment becomes one event, or the docket is refused at the first line that can't be understood.
+- A line that's understood is refused, by its number, for just these faults, and a docket that has one never gets a deadline:
+  - It's dated after the as-of day.
+  - It repeats an event that can only happen once, or is a second trial order of the same date.
+  - It submits or ends a matter that hasn't begun by then, or ends a motion before it was submitted.
+- Otherwise the count gives a deadline, unless the clock hasn't started or the limit isn't reached by the end of the year 9999.
+
+**The count**
 - The clock starts on the first day by which there has been both an indictment and an appearance.
 - The merged periods never overlap, and cover exactly the days that some event excludes.
-- Each day after the start, through the deadline or a later trial, is in the count once, as counted or as excluded. The counted days through the deadline total exactly the limit, and the deadline is the last of them.
-- A continuance without findings excludes nothing. Two accepted dockets that differ only in such continuances, in trial orders, in which events are disputed, or in the order of their lines, have their deadline on the same date for the same as-of day and limit, whatever today is.
-- The deadline is provisional exactly when something is open or a line is dated after today. The list of warnings has one for each open matter and each such line.
-- The list also has one for each line that excludes more than 365 days. The length that it gives, and that no shorter period gets one, are only tested.
+- Each day after the start, through the deadline or a later trial, is either counted or excluded, never both. The counted days through the deadline total exactly the limit, and the deadline is the last of them.
+- A continuance that's entered as `without findings` excludes nothing.
+- For the same as-of day and limit, none of these moves the deadline's date: such a continuance, a trial order, the word `disputed`, the order of the lines, or the day on which you run the command.
+- The deadline is provisional exactly when something is open or a line is dated after today, whatever `--as-of` says.
+- A warning is raised for each open matter, each line that's dated after today, each period of more than 365 days, and a trial date that's before the as-of day.
 
-**The trial and disputed periods,** given the events as they were read
-- The trial date is that of the latest dated order. The count to it is of the days after the start, through that day, that no event excludes. If it's before the as-of day, the list of warnings ends with that.
-- The list of objections has each disputed line, and "All" exactly when there are two or more.
-- In the count without a disputed period, or without them all, a day is excluded exactly when some remaining event excludes it. Its deadline is the day on which the limit is reached, and is never later than the headline's. Its count to the trial is of the days that aren't excluded in it, and is never lower than the docket's own.
-- The verdict on a count begins with `LATE` if it exceeds the limit, and with `in time` if it doesn't. The trial's line and each objection's are marked `(provisional)` whenever the headline is.
-- That the report prints these lines, in order and each with its own dates, count and verdict, is only tested.
+**The trial and disputed periods**
+- The trial date is that of the latest dated order. The days counted to it are those after the start, through the trial day, that no event excludes.
+- Each disputed period gets a count without it. If there are two or more, there's also a count without them all.
+- Such a count follows the same rules as the headline's, and excludes exactly the days that some remaining event excludes. Its deadline is never later than the headline's, and it never counts fewer days to the trial.
+- A verdict is `LATE` if the days counted exceed the limit, and `in time` if they don't.
+- When the headline is provisional, the trial's line and each count without disputed periods are marked `(provisional)`.
 
 **What you get**
-- The report or the brief line, and whatever is copied, come from one count: that of the file you named, with your limit and as-of day. They're provisional if a line is dated after today, whatever `--as-of` says. Finding today's date is only tested.
-- What's copied is the deadline alone if it's final, in words or, with `--brief`, as YYYY-MM-DD. If it's provisional, it begins with the deadline and ends with `(provisional)`. A run that succeeds has tried to copy it, except under `--no-copy`, which never does. A message on the copy is printed even if the report fails. Its words, and that a closed pipe doesn't end the command first, are only tested.
-- The report begins with its headline, which runs from `PROVISIONAL` or `Final`, whichever is true, to the deadline's date. A whole report has `<- PROVISIONAL deadline` or `<- deadline` to match. It ends with that, or with `<- trial` if the trial is later. The line under the headline says that the deadline was NOT copied exactly when the copy was tried and failed. The rest of its text is only tested, including that the warnings are printed and that nothing else calls a provisional deadline final.
-- With `--brief`, no pager is started, and a run that succeeds has printed the brief line. It begins with the report's deadline, has the same "As of" count and trial verdict as the report, and ends with `(provisional).` if the deadline is provisional. The figures in that "As of" count are only tested. So is the rest of the line, including the docket's name, the number of warnings, and that a final deadline has no mark.
-
-These proofs don't rule out a crash, and they take the writing of a date, in words or as YYYY-MM-DD, on trust.
+- The report or the brief line, and whatever is copied, come from one count: that of the file you named, with your limit and as-of day.
+- The report begins with its headline, which has the deadline and rightly says `PROVISIONAL` or `Final`. The mark in the ledger, `<- PROVISIONAL deadline` or `<- deadline`, agrees with it.
+- With `--brief`, no pager is started. The line begins with the report's deadline, has the same "As of" count and trial verdict as the report, and ends with `(provisional).` if the deadline is provisional.
+- A final deadline is copied alone, in words or, with `--brief`, as YYYY-MM-DD. A provisional one is copied with `(provisional)` at its end.
+- A run that succeeds has tried to copy the deadline, except under `--no-copy`, which never does.
+- The line under the headline says that the deadline was NOT copied exactly when the copy was tried and failed. There's also a closing message on the copy, even if the report fails.
 
 **Checked on every run:** the file is UTF-8, a trial isn't before its order, only the four kinds of line are disputed, a continuance doesn't end before it begins, its findings have a visible letter or digit and aren't one of the five refused words, and the limit is at least 1.
 
-**Only tested,** besides what's named above: reading the options, writing out dates, the other warnings, the order of them all, the messages and exit codes, and getting the text to the pager and the clipboard (with stand-ins for both).
+**Only tested**
+- What goes in: which lines can be understood and what they mean, reading the options, the usual limit of 70 days, and finding today's date.
+- The figures that you read: the days counted and left in the "As of" count, the number in `LATE by 3` or `5 to spare`, the other totals of days, and the writing out of every date, including the deadline's.
+- The rest of the report: that it prints each warning, ledger row, trial line and count without disputed periods, in order and with the right dates and verdicts, and that nothing else in it calls a provisional deadline final.
+- The warnings' wording and line numbers, the warnings that aren't named above, and that none is raised without cause.
+- The rest of the brief line: the docket's name, the number of warnings, and that a final deadline has no mark.
+- The command itself: its messages and exit codes, that it adds no refusal of its own to a docket that it has read, that a closed pipe doesn't cut off the message on the copy, and getting the text to the pager and the clipboard (with stand-ins for both).
+
+**How it's tested**
 - On generated dockets, the report and the clipboard are compared with a separate, slow count. The count without a disputed period is compared with the slow count of a docket that never had it. The brief line is compared with both the slow count and the report.
 - A fault that's planted in a generated docket has to give its line and no deadline. Each form of line is also tried with a character or a word lost or added at each place before its colon, and with spaces, accents and invisible characters that don't change how it looks.
 - The five words that aren't findings are tried in generated capitals and punctuation, and with a letter or digit added.
