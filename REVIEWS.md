@@ -1,5 +1,23 @@
 # Reviews
 
+## 2027-01-07, a second review, of commit 97ab648
+**No bug found.** The program is the same as in the review below, so this one looks where that didn't.
+
+### What was tried, on the built program and a release
+- 2,000 random dockets against a whole report that was written apart from the program. Every byte agreed, and so did the brief line. That adds the wording, order and number of all the warnings, the labels, the list of periods and the merged list, and dates around 1900, 1970 and 2100.
+- On a terminal: Ctrl-C, Ctrl-Z and closing the window during the pager, `| less`, `| sort` and a background run. A stand-in clipboard that holds the date only while it runs, as `xclip` does, lived through them all. No real clipboard was at hand.
+- Closed or full standard streams, an empty environment, a `while read` loop, the output added to its own docket, options that are repeated or misspelled, and dockets named `-a.txt` or `--help`.
+- Lines that contradict each other, a wrong year that makes no long period, two clients in one file, and look-alikes of `none`.
+- Large things together: 1,000 motions, 50 of them disputed, with a trial or a continuance in the year 9026, and 1,000 that are all open and disputed. Each took under 4 seconds.
+
+### For the owner to decide
+These are besides the seven below. None breaks a rule, but each could hurt. The worst is first. Unless it says otherwise, a docket has an indictment and a first appearance on 2026-03-02.
+
+1. **Last year's date on a trial order can turn a late trial into one that's in time.** Take a start on 2026-12-01 and `2026-12-02 trial set for 2027-02-01`. Then `2026-01-05 trial set for 2027-03-15`, with 2026 typed for 2027, gives `in time, 8 to spare` in place of `LATE by 34`. The new order is taken as the older one, and nothing in the report mentions it. A motion that's filed on 2026-01-04 and decided on 01-06, by the same slip, gives a final February 9 in place of February 12. Neither gets a warning. Should a line that's dated before both the indictment and the first appearance get one?
+2. **A later order can't shorten or undo a continuance.** Take `2026-03-04 continuance through 2026-08-31 with findings: complex case`. Adding `2026-03-20 continuance through 2026-04-30 with findings: shortened` leaves a final November 8, where the shorter period gives July 8, and no warning is about the two. Adding a continuance again as `without findings` gets the warning that "it excludes nothing", while the first line still excludes those days. Adding it again as `disputed` shows the objection as worth nothing. You have to edit the first line, and README.md doesn't say so. Should a continuance that lies within another get a warning?
+3. **A refused docket leaves the last client's date on the clipboard.** Run one client's docket, and then another's that's refused. The message gives the line at fault, but doesn't say that nothing was copied, and a paste gives the first client's date. Should a refusal say so, as a failed copy does?
+4. **`disputed` at the end of a line is taken as text.** `2026-03-04 continuance through 2026-04-30 with findings: x (disputed)` is listed with `(disputed)` at its end, but gets no count without it, and no warning. Should it get one?
+
 ## 2027-01-07, of commit 6719674
 **No bug found.**
 
