@@ -1,14 +1,14 @@
 # Notes
 
 ## Open questions about the spec
-1. The ticket for `--brief` has no mark for a provisional deadline, on the line or the clipboard, but rules 5 and 8 need one. I kept the rules: such a line ends with ` (provisional).`, and the clipboard gets `2024-03-11 (provisional)`. Does your calendar take that? A bare date there would mean changing both rules.
+There are none.
 
 ## Rules that must always hold
 1. No day is excluded twice: merged excludable periods never overlap.
 2. No excluded day is lost or made up: the merged periods cover exactly the days that some period on the docket covers.
 3. Every day after the start, through the deadline or a later trial day, is either counted or excluded, never both.
 4. The counted days through the deadline total exactly the statutory limit, and the deadline is the last of them.
-5. While any excludable period is open, the deadline is marked provisional, on the screen and on the clipboard, and is never presented as final.
+5. While any excludable period is open, the deadline is marked provisional, in the report, on the brief line and on the clipboard, and is never presented as final.
 6. A continuance without the judge's findings never costs my client a day.
 7. A line that can't be understood is never skipped: I get its number and no deadline.
 8. A deadline from a docket with a line dated after today is never presented as final, on the screen or the clipboard.
