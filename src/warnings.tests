@@ -140,3 +140,17 @@ test "the governing trial date is pointed out last, from the day after it" {
     "2026-04-02 trial set for 2026-06-01",
   ]) == []
 }
+
+test "a continuance that's entered again, to shorten, undo or dispute it, is pointed out" {
+  again = each(
+    "2026-03-20 continuance through 2026-04-30 with findings: shortened",
+    "2026-03-10 continuance through 2026-08-31 without findings",
+    "2026-03-10 disputed continuance through 2026-08-31 with findings: complex case",
+  )
+
+  expect warnings_for([
+    "2026-03-10 continuance through 2026-08-31 with findings: complex case",
+    again,
+  ]).first()
+    == "Line 2: this continuance lies within that of line 1, which still stands. To shorten, undo or dispute that one, edit line 1."
+}
