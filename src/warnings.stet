@@ -1,5 +1,6 @@
 // What the lawyer should look at before relying on the deadline.
 import ./calendar { iso }
+import ./continuances { is_first_around }
 import ./docket { Trial }
 import ./entries { Entry, Event, Subject }
 import ./statute { Exclusion, advisement_days, excludes, is_unfinished }
@@ -16,6 +17,9 @@ pub fn list(clock: TrialClock) -> List<Text> {
 
   // So is each line that excludes more than 365 days in a row.
   claim names_each_long_period(result, clock)
+
+  // So is each continuance that lies within another, along with the first such other.
+  claim names_each_inner_continuance(result, clock.docket.entries)
 
   // A trial date that has passed comes last.
   claim if clock.trial is some(trial) and trial.day < clock.docket.as_of {
@@ -40,6 +44,20 @@ spec fn names_each_long_period(warnings: [Text], clock: TrialClock) -> Bool {
     every day: Int {
       if excludes(clock.docket, entry, day) and excludes(clock.docket, entry, day + 365) {
         any warning in warnings { warning.starts_with("Line {entry.line}: this period is ") }
+      }
+    }
+  }
+}
+
+spec fn names_each_inner_continuance(warnings: [Text], listed: [Entry]) -> Bool {
+  every at, inner in listed {
+    every other, outer in listed {
+      if is_first_around(listed, at, other) {
+        any warning in warnings {
+          warning.starts_with(
+            "Line {inner.line}: this continuance lies within that of line {outer.line},"
+          )
+        }
       }
     }
   }

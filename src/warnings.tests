@@ -154,3 +154,60 @@ test "a continuance that's entered again, to shorten, undo or dispute it, is poi
   ]).first()
     == "Line 2: this continuance lies within that of line 1, which still stands. To shorten, undo or dispute that one, edit line 1."
 }
+
+type Few = Int where 0 <= it <= 5
+type Stance = with_findings | disputed | without_findings
+
+// A continuance of April 2026. There are few days to choose from, so that many share an end.
+data Order { notice: Few, first: Few, more_days: Few, stance: Stance }
+
+fn Order.days(self) -> List<Int> {
+  List.filled_by(@more_days + 1, n => day("2026-04-01") + @first + n)
+}
+
+fn Order.line(self) -> Text {
+  first = day("2026-04-01") + @first
+  span = "continuance from {iso(first)} through {iso(first + @more_days)}"
+  event = match @stance {
+    :with_findings => "{span} with findings: x"
+    :disputed => "disputed {span} with findings: x"
+    :without_findings => "{span} without findings"
+  }
+
+  "{iso(first - @notice)} {event}"
+}
+
+test "just the continuances whose days all lie within another are pointed out, in order of line" (
+  orders: List<Order>,
+) {
+  var expected = List<Text>()
+  for at, inner in orders {
+    for other, outer in orders {
+      if other == at or outer.stance is :without_findings { continue }
+      if not inner.days().all(one => outer.days().has(one)) { continue }
+      if inner.days() == outer.days() and inner.stance is not :without_findings and at < other {
+        continue
+      }
+
+      expected.push(
+        "Line {at + 1}: this continuance lies within that of line {other + 1}, which still stands. To shorten, undo or dispute that one, edit line {other + 1}."
+      )
+      break
+    }
+  }
+
+  lines = orders.map(order => order.line())
+  found = warnings_for(lines)
+  expect found.first_items(expected.size) == expected
+  expect found.count(warning => warning.contains("lies within")) == expected.size
+}
+
+test "a continuance that only overlaps others, or lies within a motion, gets no warning" {
+  expect warnings_for([
+    "2026-04-01 continuance through 2026-04-07 with findings: x",
+    "2026-04-08 continuance through 2026-04-14 with findings: x",
+    "2026-04-07 continuance through 2026-04-08 with findings: x",
+    "2026-04-01 motion filed",
+    "2026-04-14 motion decided",
+  ]) == []
+}
