@@ -1,5 +1,7 @@
-// Continuances that lie within another. Such a line adds no day, and may be meant to change the other.
+// Finds each continuance that lies within another, and so may have been meant to change it.
+import sorted { SortedMap }
 import ./entries { Entry }
+import ./periods { Period }
 
 // Whether the continuance at position `inner` lies within one with findings at `outer`. Of two with
 // findings and the same days, only the later lies within the other.
@@ -15,4 +17,150 @@ pub spec fn lies_within(listed: [Entry], inner: Int, outer: Int) -> Bool {
 pub spec fn is_first_around(listed: [Entry], inner: Int, outer: Int) -> Bool {
   lies_within(listed, inner, outer)
     and every earlier in 0..outer { not lies_within(listed, inner, earlier) }
+}
+
+// For each entry, the position of the first continuance that it lies within, if there is one.
+pub fn first_around_each(listed: [Entry]) -> List<Int?> {
+  claim result.size == listed.size
+  claim every inner in 0..listed.size { is_right_for(listed, inner, result[inner]) }
+
+  // Comparing every pair would be slow on a large docket. In this order, a continuance lies within
+  // just those before it that have findings and don't end sooner.
+  orders = outermost_first(listed)
+  var found = List<Int?>.filled(listed.size, none), ends = Ends.new()
+  for done, order in orders {
+    invariant found.size == listed.size
+    invariant every day: Int {
+      every at: Int {
+        ends.reaches(day, at) == any k in 0..done {
+          orders[k].has_findings and orders[k].period.last >= day and orders[k].at <= at
+        }
+      }
+    }
+
+    invariant every k in 0..done { is_right_for(listed, orders[k].at, found[orders[k].at]) }
+    invariant every at, entry in listed { entry.event is :continuance(_) or found[at] is none }
+
+    prove every k in 0..orders.size {
+      lies_within(listed, order.at, orders[k].at)
+        == (k < done and orders[k].has_findings and orders[k].period.last >= order.period.last)
+    }
+
+    outer = ends.first_to_reach(order.period.last)
+    prove every at: Int {
+      if lies_within(listed, order.at, at) { ends.reaches(order.period.last, at) }
+    }
+
+    prove if outer is some(at) {
+      ends.reaches(order.period.last, at) and not ends.reaches(order.period.last, at - 1)
+    }
+
+    prove if outer is some(at) { lies_within(listed, order.at, at) }
+    prove is_right_for(listed, order.at, outer)
+    found[order.at] = outer
+    if order.has_findings { ends.add(order.period.last, order.at) }
+  }
+
+  found
+}
+
+pub spec fn is_right_for(listed: [Entry], inner: Int, answer: Int?) -> Bool {
+  match answer {
+    some(outer) => is_first_around(listed, inner, outer)
+    none => every outer in 0..listed.size { not lies_within(listed, inner, outer) }
+  }
+}
+
+// A continuance, and its position among the entries.
+data Order { at: Int, period: Period, has_findings: Bool }
+
+spec fn is_listed(listed: [Entry], order: Order) -> Bool {
+  listed.get(order.at)?.event is some(:continuance(given))
+    and order.period == given.period
+    and order.has_findings == (given.findings is not none)
+}
+
+fn Order.rank(self) -> (Int, Int, Bool, Int) {
+  (@period.first, -@period.last, not @has_findings, @at)
+}
+
+fn outermost_first(listed: [Entry]) -> List<Order> {
+  claim every order in result { is_listed(listed, order) }
+  claim every at, entry in listed {
+    if entry.event is :continuance(_) {
+      any order in result { order.at == at }
+    }
+  }
+
+  claim every later in 0..result.size {
+    every earlier in 0..later { result[earlier].rank() < result[later].rank() }
+  }
+
+  var orders = List<Order>()
+  for at, entry in listed {
+    invariant every order in orders { is_listed(listed, order) and order.at < at }
+    invariant every done in 0..at {
+      if listed[done].event is :continuance(_) {
+        any order in orders { order.at == done }
+      }
+    }
+
+    invariant every later in 0..orders.size {
+      every earlier in 0..later { orders[earlier].at < orders[later].at }
+    }
+
+    if entry.event is :continuance(order) {
+      orders.push(Order { at, period: order.period, has_findings: order.findings is not none })
+    }
+  }
+
+  orders.sorted_by(order => order.rank())
+}
+
+// The positions of some continuances, by their last days. One is dropped if another is earlier in
+// the file and doesn't end sooner, so the positions rise with the days.
+type Ends { positions: SortedMap<Int, Int> }
+  claim @positions.is_valid() and is_rising(@positions)
+
+spec fn is_rising(positions: SortedMap<Int, Int>) -> Bool {
+  every one in positions.entries() {
+    every other in positions.entries() {
+      if one.key <= other.key { one.value <= other.value }
+    }
+  }
+}
+
+// Whether a continuance at this position or an earlier one ends on this day or later.
+spec fn Ends.reaches(self, day: Int, at: Int) -> Bool {
+  any end in @positions.entries() { end.key >= day and end.value <= at }
+}
+
+fn Ends.new() -> Ends { Ends { positions: SortedMap.new() } }
+
+// The first in the file of those that end on this day or later.
+fn Ends.first_to_reach(self, day: Int) -> Int? {
+  claim every at: Int { @reaches(day, at) == (result is some(first) and first <= at) }
+
+  @positions.iter().at_least(day).first()?.value
+}
+
+fn Ends.add(edit self, last: Int, at: Int) {
+  claim every day: Int {
+    every other: Int {
+      @reaches(day, other) == ((old self).reaches(day, other) or (day <= last and at <= other))
+    }
+  }
+
+  if @first_to_reach(last) is some(other) and other <= at { return }
+  while @positions.iter().at_most(last).descending().first() is some(end) and end.value > at {
+    invariant @positions.is_valid()
+    invariant every end in @positions.entries() { (old self).positions.entries().has(end) }
+    invariant every end in (old self).positions.entries() {
+      @positions.entries().has(end) or (end.key <= last and end.value > at)
+    }
+
+    _ = @positions.remove(end.key)
+  }
+
+  _ = @positions.put(last, at)
 }

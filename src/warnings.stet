@@ -26,7 +26,10 @@ pub fn list(clock: TrialClock) -> List<Text> {
     result.last() == has_passed(trial)
   }
 
-  var found = lines_to_come(clock) + long_periods(clock) + notes_on_count(clock)
+  var found = lines_to_come(clock)
+    + long_periods(clock)
+    + inner_continuances(clock.docket.entries)
+    + notes_on_count(clock)
   if clock.trial is some(trial) and trial.day < clock.docket.as_of { found.push(has_passed(trial)) }
   found
 }
@@ -52,18 +55,16 @@ spec fn names_each_long_period(warnings: [Text], clock: TrialClock) -> Bool {
 spec fn names_each_inner_continuance(warnings: [Text], listed: [Entry]) -> Bool {
   every at, inner in listed {
     every other, outer in listed {
-      if is_first_around(listed, at, other) {
-        any warning in warnings {
-          warning.starts_with(
-            "Line {inner.line}: this continuance lies within that of line {outer.line},"
-          )
-        }
-      }
+      if is_first_around(listed, at, other) { warnings.has(still_stands(inner.line, outer.line)) }
     }
   }
 }
 
 fn lines_to_come(clock: TrialClock) -> List<Text> {
+  claim every entry in clock.docket.entries {
+    if entry.day > clock.today { result.has(still_to_come(entry)) }
+  }
+
   clock.docket.entries.filter(entry => entry.day > clock.today).map(entry => still_to_come(entry))
 }
 
@@ -85,6 +86,28 @@ fn length_warning(exclusion: Exclusion) -> Text? {
   days = exclusion.period.last - exclusion.period.first + 1
   if days <= longest_likely_days { return none }
   "Line {exclusion.entry.line}: this period is {days.with_commas()} days long. Check its dates."
+}
+
+fn inner_continuances(listed: [Entry]) -> List<Text> {
+  claim names_each_inner_continuance(result, listed)
+
+  around = continuances.first_around_each(listed)
+  var found = List<Text>()
+  for at, inner in listed {
+    invariant every done in 0..at {
+      if around[done] is some(outer) {
+        found.has(still_stands(listed[done].line, listed[outer].line))
+      }
+    }
+
+    if around[at] is some(outer) { found.push(still_stands(inner.line, listed[outer].line)) }
+  }
+
+  found
+}
+
+fn still_stands(inner: Int, outer: Int) -> Text {
+  "Line {inner}: this continuance lies within that of line {outer}, which still stands. To shorten, undo or dispute that one, edit line {outer}."
 }
 
 // Open periods come first, since they make a deadline provisional.

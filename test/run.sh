@@ -77,3 +77,13 @@ cat > expected <<'END'
 2109-06-16  docket: 22 days counted, 30,330 left; 3 warnings (provisional).
 END
 diff expected out || fail 'the brief lines are wrong'
+
+# 200,000 continuances, latest first. Each overlaps the rest, and only the last line lies within any.
+awk 'function day(n) { return sprintf("%d-%02d-%02d", 2030 + int(n / 336), 1 + int(n / 28) % 12, 1 + n % 28) }
+BEGIN {
+  print "2026-03-02 indictment\n2026-03-09 arraignment"
+  for (n = 200000; n > 0; n--) printf "2026-03-09 continuance from %s through %s with findings: x\n", day(n), day(n + 200000)
+  printf "2026-03-09 continuance from %s through %s without findings\n", day(1000), day(1001)
+}' > continued
+"$PROGRAM" continued --no-copy --as-of 2026-03-09 | grep 'lies within' > out
+[ "$(cut -d , -f 1 out)" = '  Line 200003: this continuance lies within that of line 199003' ] || fail "$(head -n 3 out)"
