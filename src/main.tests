@@ -1186,3 +1186,46 @@ test "with --brief, a failed copy is reported beside the line, or if the reader 
 test "--help mentions --brief" with scenarios {
   with_docket("", [], () => { expect run_command("--help").stdout.contains("\n  --brief ") })
 }
+
+fn before_appearance(line: Int, day: Str) -> Text {
+  "Line {line}: {day} is before your client's first appearance. Check its year, or enter the earlier appearance."
+}
+
+test "a trial order with last year's date is pointed out" with scenarios {
+  docket = """
+    2026-12-01 indictment
+    2026-12-01 first appearance
+    2026-12-02 trial set for 2027-02-01
+    2026-01-05 trial set for 2027-03-15
+    """
+
+  with_docket(docket, [], () => {
+    set_clock("2027-01-07T12:00:00Z")
+    report = run_without_copy("docket").stdout
+    expect report.lines()[3].ends_with("in time, 8 to spare.")
+    expect warnings_in(report) == [before_appearance(4, "2026-01-05")]
+  })
+}
+
+test "a motion before the arraignment shows that the first appearance was left out" with scenarios {
+  docket = """
+    2026-03-02 indictment
+    2026-03-04 motion filed: bail
+    2026-03-05 motion decided: bail
+    2026-04-20 arraignment
+
+    """
+
+  with_docket(docket, [], () => {
+    set_clock("2027-01-07T12:00:00Z")
+    report = run_without_copy("docket").stdout
+    expect report.starts_with("Final deadline on this docket: Monday, June 29, 2026\n")
+    expect warnings_in(report)
+      == [before_appearance(2, "2026-03-04"), before_appearance(3, "2026-03-05")]
+
+    write_file("docket", docket + "2026-03-02 first appearance")
+    mended = run_without_copy("docket").stdout
+    expect mended.starts_with("Final deadline on this docket: Thursday, May 14, 2026\n")
+    expect warnings_in(mended) == []
+  })
+}
