@@ -1229,3 +1229,35 @@ test "a motion before the arraignment shows that the first appearance was left o
     expect warnings_in(mended) == []
   })
 }
+
+type Appearances = both | only_the_first | only_the_arraignment
+
+test "just the lines before the earliest appearance are pointed out, apart from the indictment" (
+  case: Case,
+  is_reversed: Bool,
+  entered: Appearances,
+) with scenarios {
+  (left_out, appeared) = match entered {
+    :both => ("", min(case.appeared, case.arraigned))
+    :only_the_first => ("arraignment", case.appeared)
+    :only_the_arraignment => ("first appearance", case.arraigned)
+  }
+
+  var events = case.events().filter(event => event.1 != left_out)
+  if is_reversed { events.reverse() }
+
+  var expected = List<Text>()
+  for at, (day, event) in events {
+    if day < appeared and event != "indictment" {
+      expected.push(before_appearance(at + 1, "{date(day)}"))
+    }
+  }
+
+  with_docket(events.map(((day, event)) => "{date(day)} {event}\n").join(""), [], () => {
+    set_clock("{date(case.latest())}T12:00:00Z")
+    report = run_without_copy("docket").stdout
+    expect warnings_in(report).first_items(expected.size) == expected
+    expect report.count("before your client's") == expected.size
+    expect report.starts_with("Final") == not case.items.any(item => item.is_open())
+  })
+}

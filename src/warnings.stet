@@ -1,9 +1,9 @@
 // What the lawyer should look at before relying on the deadline.
 import ./calendar { iso }
 import ./continuances { is_first_around }
-import ./docket { Trial }
+import ./docket { Docket, Trial }
 import ./entries { Entry, Event, Subject }
-import ./statute { Exclusion, advisement_days, excludes, is_unfinished }
+import ./statute { Exclusion, advisement_days, excludes, has_appeared_by, is_unfinished }
 import ./trial_clock { TrialClock }
 
 const longest_likely_days = 365  // A longer period may have a mistyped year.
@@ -17,6 +17,9 @@ pub fn list(clock: TrialClock) -> List<Text> {
 
   // So is each line that excludes more than 365 days in a row.
   claim names_each_long_period(result, clock)
+
+  // So is each line but the indictment on whose day the client hadn't yet appeared.
+  claim names_each_early_line(result, clock.docket)
 
   // So is each continuance that lies within another, along with the first such other.
   claim names_each_inner_continuance(result, clock.docket.entries)
@@ -48,6 +51,14 @@ spec fn names_each_long_period(warnings: [Text], clock: TrialClock) -> Bool {
       if excludes(clock.docket, entry, day) and excludes(clock.docket, entry, day + 365) {
         any warning in warnings { warning.starts_with("Line {entry.line}: this period is ") }
       }
+    }
+  }
+}
+
+spec fn names_each_early_line(warnings: [Text], docket: Docket) -> Bool {
+  every entry in docket.entries {
+    if entry.event is not :indictment and not has_appeared_by(docket, entry.day) {
+      any warning in warnings { warning.starts_with("Line {entry.line}: {iso(entry.day)} is before ") }
     }
   }
 }
