@@ -39,7 +39,8 @@ There are none.
 - An undecided motion keeps the deadline provisional even after its 30 days under advisement have run, or if it was filed after the deadline.
 - A motion with no `motion submitted` line is excluded for as long as it's pending, with a warning once that's over 30 days.
 - A period's length, for the warning on more than 365 days, is as it's listed before merging, with both ends. That includes an open period, and days before the start or after the deadline.
-- Warnings of lines that are still to come are first, and then those of long periods and of continuances within another, each in order of line number. The others follow, and that of a trial date which has passed is last.
+- Warnings of lines that are still to come are first, and then those of long periods, of lines before the first appearance and of continuances within another, each in order of line number. The others follow, and that of a trial date which has passed is last.
+- For the warning on a line before the first appearance, only the date that begins the line matters. A line on that same day gets none, and nor does one between the appearance and a later indictment.
 - Whether a continuance lies within another goes by its days and its place in the file, and not by the date of its order. A disputed one still stands, so another can lie within it.
 - A continuance without findings, a period that begins after the deadline, and a deadline on a weekend each get a warning. Holidays aren't known.
 - Counts of days and of warnings take commas, and a line's number doesn't.

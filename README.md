@@ -64,6 +64,8 @@ To try a ruling that you expect, enter it and give a later `--as-of`. Each line 
 
 A period of more than 365 days gets a warning, since a year may be mistyped. It's still excluded, and that warning doesn't make the deadline provisional.
 
+A line that's dated before the earliest first appearance or arraignment gets a warning, unless it's the indictment or information. Its year may be mistyped, or you may have left out an earlier appearance. The line is still taken as it's dated, and that warning doesn't make the deadline provisional. A missing appearance with no line before the arraignment, or a wrong year on the indictment or an appearance, may go unnoticed.
+
 A later line never changes an earlier continuance. To shorten, undo or dispute one, edit its own line. A continuance, with or without findings, whose days all lie within one other continuance with findings gets a warning, which names the first such line in the file. They may share a first or last day, and of two with findings and the same days, only the later line gets it. A partial overlap gets no warning. The warning changes no count, and doesn't make the deadline provisional.
 
 ## The trial date
@@ -107,7 +109,7 @@ The proofs are about the count. What each line of the docket means is only teste
 - For the same as-of day and limit, none of these moves the deadline's date: such a continuance, a trial order, the word `disputed`, the order of the lines, or the day on which you run the command.
 - The deadline is provisional exactly when something is open or a line is dated after today, whatever `--as-of` says.
 - A warning is raised for each open matter, each line that's dated after today, each period of more than 365 days, and a trial date that's before the as-of day.
-- So is one for each continuance that lies within another with findings, and the other is the first such in the file.
+- So is one for each line but the indictment that's dated before the earliest appearance, and for each continuance that lies within another with findings. That other is the first such in the file.
 
 **The trial and disputed periods**
 - The trial date is that of the latest dated order. The days counted to it are those after the start, through the trial day, that no event excludes.

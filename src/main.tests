@@ -612,6 +612,8 @@ test "a period of 366 days gets a warning, one of 365 doesn't, and the deadline 
 
     Warnings
       Line 6: this period is 366 days long. Check its dates.
+      Line 3: 2023-03-08 is before your client's first appearance. Check its year, or enter the earlier appearance.
+      Line 6: 2023-03-07 is before your client's first appearance. Check its year, or enter the earlier appearance.
 
     Excludable periods
       2023-03-07 to 2024-03-06  line 6, competency exam
@@ -648,6 +650,7 @@ test "open periods, and those after the deadline, can be too long as well" with 
     Warnings
       Line 3: this period is 1,098 days long. Check its dates.
       Line 4: this period is 546 days long. Check its dates.
+      Line 3: 2021-03-05 is before your client's first appearance. Check its year, or enter the earlier appearance.
       Line 3: competency exam is undecided, so its period is still open. It's excluded through 2024-03-06 for now.
       Line 4: this period begins after the deadline, and doesn't move it.
 

@@ -33,17 +33,25 @@ pub spec fn is_start(docket: Docket, day: Int) -> Bool {
     and not (is_indicted_by(docket, day - 1) and has_appeared_by(docket, day - 1))
 }
 
-// The clock starts with the indictment or the defendant's first appearance, whichever is later. An
-// arraignment is an appearance.
+// An arraignment is an appearance. Returns none if the docket has neither.
+pub fn first_appearance(docket: Docket) -> Day? {
+  claim every day: Int {
+    has_appeared_by(docket, day) == (result is some(first) and first <= day)
+  }
+
+  appearances = docket.entries.filter(entry => entry.event is :appearance | :arraignment)
+  appearances.min_by(entry => entry.day)?.day
+}
+
+// The clock starts with the indictment or the defendant's first appearance, whichever is later.
 pub fn start(docket: Docket) -> Day {
   claim if succeeds { is_start(docket, result) and result <= docket.as_of }
   claim if fails NotStarted.no_indictment { not is_indicted_by(docket, docket.as_of) }
   claim if fails NotStarted.no_appearance { not has_appeared_by(docket, docket.as_of) }
 
   indicted = docket.day_of(:indictment) else fail NotStarted.no_indictment
-  appearances = docket.entries.filter(entry => entry.event is :appearance | :arraignment)
-  first = appearances.min_by(entry => entry.day) else fail NotStarted.no_appearance
-  max(indicted, first.day)
+  appeared = first_appearance(docket) else fail NotStarted.no_appearance
+  max(indicted, appeared)
 }
 
 // Whether this entry excludes this day.

@@ -11,9 +11,7 @@ const longest_likely_days = 365  // A longer period may have a mistyped year.
 pub fn list(clock: TrialClock) -> List<Text> {
   // Each line that makes the deadline provisional is pointed out.
   claim names_each_open_matter(result, clock)
-  claim every entry in clock.docket.entries {
-    if entry.day > clock.today { result.has(still_to_come(entry)) }
-  }
+  claim names_each_line_to_come(result, clock)
 
   // So is each line that excludes more than 365 days in a row.
   claim names_each_long_period(result, clock)
@@ -30,9 +28,10 @@ pub fn list(clock: TrialClock) -> List<Text> {
   }
 
   var found = lines_to_come(clock)
-    + long_periods(clock)
-    + inner_continuances(clock.docket.entries)
-    + notes_on_count(clock)
+  found += long_periods(clock)
+  found += early_lines(clock.docket)
+  found += inner_continuances(clock.docket.entries)
+  found += notes_on_count(clock)
   if clock.trial is some(trial) and trial.day < clock.docket.as_of { found.push(has_passed(trial)) }
   found
 }
@@ -42,6 +41,12 @@ spec fn names_each_open_matter(warnings: [Text], clock: TrialClock) -> Bool {
     if is_unfinished(clock.docket, entry) and entry.event is :began(subject) {
       any warning in warnings { warning.starts_with(still_open(entry.line, subject)) }
     }
+  }
+}
+
+spec fn names_each_line_to_come(warnings: [Text], clock: TrialClock) -> Bool {
+  every entry in clock.docket.entries {
+    if entry.day > clock.today { warnings.has(still_to_come(entry)) }
   }
 }
 
@@ -58,7 +63,7 @@ spec fn names_each_long_period(warnings: [Text], clock: TrialClock) -> Bool {
 spec fn names_each_early_line(warnings: [Text], docket: Docket) -> Bool {
   every entry in docket.entries {
     if entry.event is not :indictment and not has_appeared_by(docket, entry.day) {
-      any warning in warnings { warning.starts_with("Line {entry.line}: {iso(entry.day)} is before ") }
+      warnings.has(before_appearance(entry))
     }
   }
 }
@@ -72,9 +77,7 @@ spec fn names_each_inner_continuance(warnings: [Text], listed: [Entry]) -> Bool 
 }
 
 fn lines_to_come(clock: TrialClock) -> List<Text> {
-  claim every entry in clock.docket.entries {
-    if entry.day > clock.today { result.has(still_to_come(entry)) }
-  }
+  claim names_each_line_to_come(result, clock)
 
   clock.docket.entries.filter(entry => entry.day > clock.today).map(entry => still_to_come(entry))
 }
@@ -97,6 +100,19 @@ fn length_warning(exclusion: Exclusion) -> Text? {
   days = exclusion.period.last - exclusion.period.first + 1
   if days <= longest_likely_days { return none }
   "Line {exclusion.entry.line}: this period is {days.with_commas()} days long. Check its dates."
+}
+
+// Such a line may have a mistyped year, or show that an earlier appearance was left out.
+fn early_lines(docket: Docket) -> List<Text> {
+  claim names_each_early_line(result, docket)
+
+  appeared = statute.first_appearance(docket) else panic("the clock has started")
+  early = docket.entries.filter(entry => entry.day < appeared and entry.event is not :indictment)
+  early.map(entry => before_appearance(entry))
+}
+
+fn before_appearance(entry: Entry) -> Text {
+  "Line {entry.line}: {iso(entry.day)} is before your client's first appearance. Check its year, or enter the earlier appearance."
 }
 
 fn inner_continuances(listed: [Entry]) -> List<Text> {

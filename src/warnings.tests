@@ -55,7 +55,10 @@ test "a period that moves the deadline isn't said to come after it" {
 
 test "a continuance through 2062, for 2026, is pointed out" {
   expect warnings_for(["2026-03-04 continuance through 2062-04-30 with findings: new counsel"], 71)
-    == ["Line 1: this period is 13,207 days long. Check its dates."]
+    == [
+      "Line 1: this period is 13,207 days long. Check its dates.",
+      "Line 1: 2026-03-04 is before your client's first appearance. Check its year, or enter the earlier appearance.",
+    ]
 }
 
 type Shape =
