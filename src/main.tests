@@ -1264,3 +1264,11 @@ test "just the lines before the earliest appearance are pointed out, apart from 
     expect report.starts_with("Final") == not case.items.any(item => item.is_open())
   })
 }
+
+test "a client who drops off the list is named" with scenarios {
+  docket = "2024-03-04 indictment\n2024-03-04 first appearance\n2024-03-05 motion decided: bail\n"
+  scenarios.run(main, autostart: false, files: [("clients/roe.txt", docket)], () => {
+    expect run_without_copy("clients/roe.txt --as-of 2024-03-06 --limit 3 --brief")
+      == refusal(1, "clients/roe.txt: line 3: there's no \"motion filed\" line for motion \"bail\"")
+  })
+}
