@@ -5,6 +5,7 @@ must be proved
 
 import cli
 import io
+import printf
 import system
 import time { Date }
 import user
@@ -198,6 +199,14 @@ fn run(options: Options) {
   }
 
   claim count.calls.size <= 1
+
+  // Unless the file or the time zone is at fault, a docket that isn't shown is named.
+  claim if fails Failure(failure)
+      and io.read returned _
+      and find_today never failed
+      and show never called {
+    failure.message.starts_with("{printf.replace_control_chars(options.docket.text())}: ")
+  }
 
   // However the report ends, the user is told how the copy went.
   claim after copy_deadline(_, _) returned outcome {

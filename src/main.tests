@@ -1272,3 +1272,50 @@ test "a client who drops off the list is named" with scenarios {
       == refusal(1, "clients/roe.txt: line 3: there's no \"motion filed\" line for motion \"bail\"")
   })
 }
+
+// Each way to refuse what a docket holds: its bytes, the exit code and the reason.
+fn each_refused_docket() -> (List<u8>, Int, Text) {
+  not_utf8: [u8; 1] = [0xa7]
+  (text, exit_code, reason) = each(
+    (started + "# ", 2, "line 3: this isn't UTF-8. Save the docket as UTF-8"),
+    (started + "2026-04-01 trial", 1, "line 3: write \"trial set for DATE\""),
+    (
+      started + "2026-04-01 motion decided",
+      1,
+      "line 3: there's no \"motion filed\" line for motion",
+    ),
+    ("", 1, "the clock hasn't started: the docket has no indictment or information"),
+    (
+      "2026-03-02 indictment",
+      1,
+      "the clock hasn't started: the docket has no first appearance or arraignment",
+    ),
+    (
+      "9999-12-01 indictment\n9999-12-01 arraignment",
+      1,
+      "the deadline would be after the year 9999",
+    ),
+  )
+
+  (if exit_code == 2 { concat([text, not_utf8]) } else { concat([text]) }, exit_code, reason)
+}
+
+test "every refusal of what a docket holds begins with its name, as the brief line shows it"
+    with scenarios {
+  (docket, exit_code, reason) = each_refused_docket()
+  (name, shown) = each(
+    ("clients/jane doe.txt", "clients/jane doe.txt"),
+    ("Peña.txt", "Peña.txt"),
+    ("\{\"roe\\.txt", "\{\"roe\\.txt"),
+    ("doe\n\t\u{202e}roe.txt", "doe\u{fffd}\u{fffd}\u{fffd}roe.txt"),
+  )
+
+  scenarios.run(main, autostart: false, files: [(name, docket)], () => {
+    command = "'{name}' --as-of 9999-12-01"
+    expect run_without_copy(command) == refusal(exit_code, "{shown}: {reason}")
+    expect run_without_copy("{command} --brief") == refusal(exit_code, "{shown}: {reason}")
+
+    write_file(name, started)
+    expect run_without_copy("{command} --brief").stdout.starts_with("2026-05-18  {shown}: ")
+  })
+}
