@@ -45,5 +45,5 @@ There are none.
 - A continuance without findings, a period that begins after the deadline, and a deadline on a weekend each get a warning. Holidays aren't known.
 - Counts of days and of warnings take commas, and a line's number doesn't.
 - With `--brief` there's no report, so only the message on standard error says how the copy went. The line is the same either way.
-- In the brief line, a control character, a direction mark or a byte that isn't UTF-8 in the docket's name is shown as `�`, so that each docket has just one line.
+- In the brief line and in a refusal of what a docket holds, a control character, a direction mark or a byte that isn't UTF-8 in the docket's name is shown as `�`, so that each docket has just one line.
 - A docket that has a control character other than a tab is refused, even in a comment. So is one that isn't UTF-8, whose clock hasn't started, or whose deadline is after the year 9999.

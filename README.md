@@ -32,7 +32,7 @@ With `--brief`, the command prints one line, with no pager. It begins with the d
     2024-03-17  roe.txt: 2 days counted, 4 left; trial LATE by 2; 1 warning.
     2024-03-18  doe.txt: 2 days counted, 4 left.
 
-After the docket's name come the count from the report's "As of" line, the verdict on any trial date, and the number of warnings if there are any. Run it without `--brief` to read them, or to see the counts without disputed periods. A docket that's refused gets its usual message and exit code, and no line.
+After the docket's name come the count from the report's "As of" line, the verdict on any trial date, and the number of warnings if there are any. Run it without `--brief` to read them, or to see the counts without disputed periods. A docket that's refused gets no line, but its usual exit code and message, which begins with its name: `speedy-trial: roe.txt: line 3: …`.
 
 The clipboard gets the deadline as `2024-03-18`. A provisional deadline keeps its mark: its line ends with `(provisional).`, and the clipboard gets `2024-03-18 (provisional)`. The message on whether it was copied goes to standard error, so it stays out of your list.
 
@@ -123,6 +123,7 @@ The proofs are about the count. What each line of the docket means is only teste
 - The report begins with its headline, which has the deadline and rightly says `PROVISIONAL` or `Final`. The mark in the ledger, `<- PROVISIONAL deadline` or `<- deadline`, agrees with it.
 - With `--brief`, no pager is started. The line begins with the report's deadline, has the same "As of" count and trial verdict as the report, and ends with `(provisional).` if the deadline is provisional.
 - A final deadline is copied alone, in words or, with `--brief`, as YYYY-MM-DD. A provisional one is copied with `(provisional)` at its end.
+- Every refusal of what a docket holds has a message that begins with the docket's name.
 - A run that succeeds has tried to copy the deadline, except under `--no-copy`, which never does.
 - The line under the headline says that the deadline was NOT copied exactly when the copy was tried and failed. There's also a closing message on the copy, even if the report fails.
 

@@ -5,7 +5,6 @@ must be proved
 
 import cli
 import io
-import printf
 import system
 import time { Date }
 import user
@@ -93,6 +92,10 @@ table Exit     | code: u8 {
 }
 
 type Failure { exit: Exit, message: Text }
+
+fn Failure.naming(self, docket: cli.File) -> Failure {
+  Failure { ..self, message: "{report.shown_name(docket.text())}: {@message}" }
+}
 
 fn not_utf8(docket: [u8]) -> Failure {
   at = docket.split('\n').list().find_where(line => line.utf8() is none)
@@ -205,7 +208,7 @@ fn run(options: Options) {
       and io.read returned _
       and find_today never failed
       and show never called {
-    failure.message.starts_with("{printf.replace_control_chars(options.docket.text())}: ")
+    failure.message.starts_with("{report.shown_name(options.docket.text())}: ")
   }
 
   // However the report ends, the user is told how the copy went.
@@ -217,10 +220,13 @@ fn run(options: Options) {
     fail Failure { exit: :cannot_start, message: "{e}" }
   }
 
-  text = bytes.utf8() else fail not_utf8(bytes)
+  text = bytes.utf8() else fail not_utf8(bytes).naming(options.docket)
   today = find_today(has_as_of: options.as_of is not none)
   as_of = options.as_of?.day_number() else today
-  clock = count(text, as_of, options.limit, today)
+  clock = count(text, as_of, options.limit, today) catch refusal {
+    fail refusal.naming(options.docket)
+  }
+
   if options.no_copy { return show(clock, options, copy_failed: false) }
 
   // The copy comes first, so that it can be pasted while the pager is open. The message on it
@@ -239,7 +245,7 @@ fn main() -> u8 {
   options = cli.read<Options>("speedy-trial") catch e { return cli.report(e) }
   run(options) catch failure {
     if failure.exit is :reader_left { return failure.exit.code }
-    return io.report(failure.exit.code, "speedy-trial: {system.unquoted_line(failure.message)}")
+    return io.report(failure.exit.code, system.unquoted_line("speedy-trial: {failure.message}"))
   }
 
   0

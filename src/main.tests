@@ -63,15 +63,15 @@ test "today is the date where the user is" with scenarios {
 test "a docket that can't be counted gives a reason and no deadline" with scenarios {
   with_docket(started + "2026-04-01 motion decided: x", [], () => {
     expect run_command("docket --as-of 2026-06-01")
-      == refusal(1, "line 3: there's no \"motion filed\" line for motion \"x\"")
+      == refusal(1, "docket: line 3: there's no \"motion filed\" line for motion \"x\"")
 
     write_file("docket", "")
     expect run_command("docket")
-      == refusal(1, "the clock hasn't started: the docket has no indictment or information")
+      == refusal(1, "docket: the clock hasn't started: the docket has no indictment or information")
 
     write_file("docket", "9999-12-01 indictment\n9999-12-01 arraignment")
     expect run_command("docket --as-of 9999-12-01")
-      == refusal(1, "the deadline would be after the year 9999")
+      == refusal(1, "docket: the deadline would be after the year 9999")
   })
 }
 
@@ -79,7 +79,7 @@ test "findings of \"none\" are refused, and don't cost the client days" with sce
   order =
     "2026-03-02 indictment\n2026-03-02 first appearance\n2026-03-04 continuance through 2026-04-30"
   with_docket("{order} with findings: none", [], () => {
-    expect run_command("docket") == refusal(1, "line 3: {no_findings}")
+    expect run_command("docket") == refusal(1, "docket: line 3: {no_findings}")
 
     write_file("docket", "{order} without findings")
     expect run_command("docket").stdout
@@ -92,7 +92,7 @@ test "a line that isn't UTF-8 is refused by its number" with scenarios {
   (before, after) = each(("2026-04-01 motion filed: ", " 3161\n# Peña"), ("# Peña", ""), ("", "\n"))
   with_docket(concat([started, before, section_sign, after]), [], () => {
     expect run_command("docket --as-of 2026-06-01")
-      == refusal(2, "line 3: this isn't UTF-8. Save the docket as UTF-8")
+      == refusal(2, "docket: line 3: this isn't UTF-8. Save the docket as UTF-8")
   })
 }
 
@@ -468,7 +468,7 @@ test "one fault anywhere in a docket gives its line, and no deadline" (
     Exec.only_scripts = true
     Exec.register("xclip", Script { steps: [:read_to_end] })
     outcome = run_command("docket --as-of {date(today)}")
-    expect outcome.stderr.starts_with("speedy-trial: line {number}: ")
+    expect outcome.stderr.starts_with("speedy-trial: docket: line {number}: ")
     expect outcome.exit_code == 1 and outcome.stdout == "" and Exec.calls == []
     expect run_command("docket --brief --as-of {date(today)}") == outcome and Exec.calls == []
 
@@ -721,7 +721,7 @@ test "findings that say there are none are refused by their line, even after rea
 
   with_docket("2024-03-04 indictment\n2024-03-04 first appearance\n{orders}", [], () => {
     expect run_without_copy("docket --as-of 2024-03-08 --limit 3")
-      == refusal(1, "line {line}: {no_findings}")
+      == refusal(1, "docket: line {line}: {no_findings}")
   })
 }
 
@@ -731,7 +731,8 @@ fn expect_refusal(lines: [Str], message: Str) {
     "2024-03-04 indictment\n2024-03-04 first appearance\n{lines.join("\n")}\n",
     [],
     () => {
-      expect run_without_copy("docket --as-of 2024-03-08 --limit 3") == refusal(1, message)
+      expect run_without_copy("docket --as-of 2024-03-08 --limit 3")
+        == refusal(1, "docket: {message}")
     },
   )
 }
@@ -1084,7 +1085,7 @@ test "a refused docket gets its usual message, and no brief line" with scenarios
   docket = "2024-03-01 indictment\n2024-03-01 first appearance\n2024-03-04 motion decided: detain\n"
   with_docket(docket, [], () => {
     expect run_without_copy("docket --brief --as-of 2024-03-06 --limit 6")
-      == refusal(1, "line 3: there's no \"motion filed\" line for motion \"detain\"")
+      == refusal(1, "docket: line 3: there's no \"motion filed\" line for motion \"detain\"")
     expect run_command("missing --brief") == refusal(2, "\"missing\": no such file or folder")
   })
 }

@@ -83,8 +83,7 @@ pub fn brief(clock: TrialClock, docket_name: Str) -> Text {
 
   claim if clock.deadline.is_provisional { result.ends_with(" (provisional).\n") }
 
-  name = printf.replace_control_chars(docket_name)
-  var line = "{iso(clock.deadline.day)}  {name}: {progress(clock)}"
+  var line = "{iso(clock.deadline.day)}  {shown_name(docket_name)}: {progress(clock)}"
   if clock.counted_to_trial is some(counted) {
     line += "; trial {timeliness(counted, clock.limit)}"
   }
@@ -93,6 +92,9 @@ pub fn brief(clock: TrialClock, docket_name: Str) -> Text {
   if to_read > 0 { line += "; {to_read.with_noun("warning")}" }
   "{line}{full_stop(clock)}\n"
 }
+
+// A docket's name, for its brief line or its refusal. Neither can be broken in two by it.
+pub fn shown_name(docket_name: Str) -> Text { printf.replace_control_chars(docket_name) }
 
 // What goes on the clipboard. The mark goes with the date, since a filing has none of the report.
 pub fn for_filing(deadline: Deadline) -> Text {
