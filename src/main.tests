@@ -11,6 +11,7 @@ const no_findings =
   "that says there are no findings. If the judge made none, write \"without findings\""
 
 const not_copied = "The deadline was NOT copied to the clipboard."
+const nothing_was_copied = "speedy-trial: nothing was copied, so the clipboard is as it was\n"
 
 fn with_docket(docket: [u8], settings: [Str] = [], scene: fn()) {
   scenarios.run(main, autostart: false, settings: settings, files: [("docket", docket)], scene)
@@ -1318,5 +1319,21 @@ test "every refusal of what a docket holds begins with its name, as the brief li
 
     write_file(name, started)
     expect run_without_copy("{command} --brief").stdout.starts_with("2026-05-18  {shown}: ")
+  })
+}
+
+test "a refusal says that the last client's date is still on the clipboard" with scenarios {
+  with_docket(started, ["DISPLAY=:0"], () => {
+    Exec.only_scripts = true
+    Exec.register("xclip", Script { steps: [:read_to_end] })
+    expect run_command("docket --as-of 2026-03-09").exit_code == 0
+
+    write_file("poe.txt", "2024-03-04 indictment\n")
+    expect run_command("poe.txt --as-of 2024-03-06 --limit 3") == CommandResult {
+      exit_code: 1,
+      stderr: "speedy-trial: poe.txt: the clock hasn't started: the docket has no first appearance or arraignment\n{nothing_was_copied}",
+    }
+
+    expect Exec.calls.size == 1 and Exec.stdin_of(0) == "May 18, 2026"
   })
 }
