@@ -241,7 +241,18 @@ fn run(options: Options) {
   io.print_error(closing)
 }
 
+const nothing_copied = "speedy-trial: nothing was copied, so the clipboard is as it was"
+
 fn main() -> u8 {
+  // A run that should have copied a deadline, and didn't try, ends by saying so.
+  claim not (any cli.read<Options>(_, _, _, _, _) returned options { not options.no_copy })
+    or user.any_copy called
+    or (last io.print_error(said) returned _ and said == nothing_copied)
+
+  // A run that says so has left the clipboard alone.
+  claim user.any_copy never called
+    or not any io.print_error(said) returned _ { said == nothing_copied }
+
   options = cli.read<Options>("speedy-trial") catch e { return cli.report(e) }
   run(options) catch failure {
     if failure.exit is :reader_left { return failure.exit.code }

@@ -1337,3 +1337,38 @@ test "a refusal says that the last client's date is still on the clipboard" with
     expect Exec.calls.size == 1 and Exec.stdin_of(0) == "May 18, 2026"
   })
 }
+
+type EarlyStop = refusal | unreadable_file | bad_time_zone
+
+test "each run that stops before the copy ends by saying so, except under --no-copy"
+    with scenarios {
+  (docket, arguments, zone, exit_code) = match each(EarlyStop.all) {
+    :refusal => {
+      (refused, code, _) = each_refused_docket()
+      (refused, "docket --as-of 9999-12-01", "UTC", code)
+    }
+    :unreadable_file => (concat([started]), each("missing", "."), "UTC", 2)
+    :bad_time_zone => (concat([started]), "docket", "Nowhere/Town", 2)
+  }
+
+  command = arguments + each("", " --brief")
+  with_docket(docket, ["DISPLAY=:0", "TZ={zone}"], () => {
+    Exec.only_scripts = true
+    Exec.register("xclip", Script { steps: [:read_to_end] })
+    quiet = run_without_copy(command)
+    expect quiet.exit_code == exit_code and quiet.stderr.lines().size == 1
+    expect not quiet.stderr.contains("copied")
+    expect run_command(command)
+      == CommandResult { exit_code, stderr: quiet.stderr + nothing_was_copied }
+    expect Exec.calls == []
+  })
+}
+
+test "bad options and --help say nothing of a copy" with scenarios {
+  arguments = each("", "docket --limit 0", "docket --as-of 2026-02-30", "docket --short", "--help")
+  with_docket(started, ["DISPLAY=:0"], () => {
+    outcome = run_command(arguments)
+    expect outcome.exit_code == if arguments == "--help" { 0 } else { 2 }
+    expect not outcome.stderr.contains("copied") and Exec.calls == []
+  })
+}
