@@ -18,6 +18,7 @@ There are none.
 12. A period that falls frees exactly the days that no remaining period covers, so its deadline is never later than the headline's.
 13. Trial dates and disputes never move the headline's date, or the clipboard's.
 14. The brief line gives the same deadline, counts and verdict as the full report.
+15. A run that says that nothing was copied has left the clipboard alone.
 
 ## Other rules that a user would notice
 - The federal Speedy Trial Act, 18 U.S.C. § 3161, applies, with its limit of 70 days.

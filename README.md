@@ -23,6 +23,8 @@ and the clipboard gets `September 23, 2026 (provisional)`. Once nothing is open 
 
 The pager is `less`, or what `PAGER` names. On Linux, copying needs `wl-copy`, `xclip` or `xsel`. The exit code is 1 for a docket that can't be counted, 2 for a bad option or file, or a bad time zone without `--as-of`, 3 if the report couldn't be shown, and 141 if a pipe closed before its end. After the report, whole or not, the command says whether the deadline was copied. If only the copy fails, it exits with 0.
 
+When a refused docket, an unreadable file or a bad time zone stops the command, the clipboard may still hold another client's date. So, except under `--no-copy`, standard error ends with `speedy-trial: nothing was copied, so the clipboard is as it was`.
+
 ## One line for each client
 With `--brief`, the command prints one line, with no pager. It begins with the deadline, so a list sorts by date:
 
@@ -126,6 +128,7 @@ The proofs are about the count. What each line of the docket means is only teste
 - Every refusal of what a docket holds has a message that begins with the docket's name.
 - A run that succeeds has tried to copy the deadline, except under `--no-copy`, which never does.
 - The line under the headline says that the deadline was NOT copied exactly when the copy was tried and failed. There's also a closing message on the copy, even if the report fails.
+- A run with good options that stops before the copy says that nothing was copied, except under `--no-copy`. A run that prints that message has left the clipboard alone.
 
 **Checked on every run:** the file is UTF-8, a trial isn't before its order, only the four kinds of line are disputed, a continuance doesn't end before it begins, its findings have a visible letter or digit and aren't one of the five refused words, and the limit is at least 1.
 

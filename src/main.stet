@@ -84,11 +84,11 @@ Options is cli.Cli {
   docket as "DOCKET", as_of as "--as-of DATE", limit as "--limit DAYS"
 }
 
-table Exit     | code: u8 {
-  bad_docket   | 1
-  cannot_start | 2
-  output_lost  | 3
-  reader_left  | 141  // as a shell expects after `| head`
+table Exit     | code: u8 | is_before_copy: Bool {
+  bad_docket   | 1        | true
+  cannot_start | 2        | true
+  output_lost  | 3        | false
+  reader_left  | 141      | false  // as a shell expects after `| head`
 }
 
 type Failure { exit: Exit, message: Text }
@@ -256,7 +256,9 @@ fn main() -> u8 {
   options = cli.read<Options>("speedy-trial") catch e { return cli.report(e) }
   run(options) catch failure {
     if failure.exit is :reader_left { return failure.exit.code }
-    return io.report(failure.exit.code, system.unquoted_line("speedy-trial: {failure.message}"))
+    code = io.report(failure.exit.code, system.unquoted_line("speedy-trial: {failure.message}"))
+    if failure.exit.is_before_copy and not options.no_copy { io.print_error(nothing_copied) }
+    return code
   }
 
   0

@@ -29,6 +29,11 @@ fn refusal(exit_code: Int, message: Str) -> CommandResult {
   CommandResult { exit_code, stderr: "speedy-trial: {message}\n" }
 }
 
+// A refusal without --no-copy has one line more.
+fn refusal_before_copy(exit_code: Int, message: Str) -> CommandResult {
+  CommandResult { exit_code, stderr: "speedy-trial: {message}\n{nothing_was_copied}" }
+}
+
 test "the example docket's whole report" with scenarios {
   with_docket(doe, [], () => {
     expect run_without_copy("docket --as-of 2026-09-01")
@@ -64,15 +69,17 @@ test "today is the date where the user is" with scenarios {
 test "a docket that can't be counted gives a reason and no deadline" with scenarios {
   with_docket(started + "2026-04-01 motion decided: x", [], () => {
     expect run_command("docket --as-of 2026-06-01")
-      == refusal(1, "docket: line 3: there's no \"motion filed\" line for motion \"x\"")
+      == refusal_before_copy(1, "docket: line 3: there's no \"motion filed\" line for motion \"x\"")
 
     write_file("docket", "")
-    expect run_command("docket")
-      == refusal(1, "docket: the clock hasn't started: the docket has no indictment or information")
+    expect run_command("docket") == refusal_before_copy(
+      1,
+      "docket: the clock hasn't started: the docket has no indictment or information",
+    )
 
     write_file("docket", "9999-12-01 indictment\n9999-12-01 arraignment")
     expect run_command("docket --as-of 9999-12-01")
-      == refusal(1, "docket: the deadline would be after the year 9999")
+      == refusal_before_copy(1, "docket: the deadline would be after the year 9999")
   })
 }
 
@@ -80,7 +87,7 @@ test "findings of \"none\" are refused, and don't cost the client days" with sce
   order =
     "2026-03-02 indictment\n2026-03-02 first appearance\n2026-03-04 continuance through 2026-04-30"
   with_docket("{order} with findings: none", [], () => {
-    expect run_command("docket") == refusal(1, "docket: line 3: {no_findings}")
+    expect run_command("docket") == refusal_before_copy(1, "docket: line 3: {no_findings}")
 
     write_file("docket", "{order} without findings")
     expect run_command("docket").stdout
@@ -93,13 +100,13 @@ test "a line that isn't UTF-8 is refused by its number" with scenarios {
   (before, after) = each(("2026-04-01 motion filed: ", " 3161\n# Peña"), ("# Peña", ""), ("", "\n"))
   with_docket(concat([started, before, section_sign, after]), [], () => {
     expect run_command("docket --as-of 2026-06-01")
-      == refusal(2, "docket: line 3: this isn't UTF-8. Save the docket as UTF-8")
+      == refusal_before_copy(2, "docket: line 3: this isn't UTF-8. Save the docket as UTF-8")
   })
 }
 
 test "a bad command line, file or time zone exits with 2" with scenarios {
   with_docket(started, ["TZ=Nowhere/Town"], () => {
-    expect run_command("missing") == refusal(2, "\"missing\": no such file or folder")
+    expect run_command("missing") == refusal_before_copy(2, "\"missing\": no such file or folder")
     expect run_command("docket --limit 0") == refusal(2, "--limit must be at least 1 (see --help)")
     expect run_command("docket --as-of 2026-02-30").exit_code == 2
     expect run_command("docket").exit_code == 2
@@ -470,6 +477,7 @@ test "one fault anywhere in a docket gives its line, and no deadline" (
     Exec.register("xclip", Script { steps: [:read_to_end] })
     outcome = run_command("docket --as-of {date(today)}")
     expect outcome.stderr.starts_with("speedy-trial: docket: line {number}: ")
+    expect outcome.stderr.ends_with("\n{nothing_was_copied}")
     expect outcome.exit_code == 1 and outcome.stdout == "" and Exec.calls == []
     expect run_command("docket --brief --as-of {date(today)}") == outcome and Exec.calls == []
 
@@ -1087,7 +1095,8 @@ test "a refused docket gets its usual message, and no brief line" with scenarios
   with_docket(docket, [], () => {
     expect run_without_copy("docket --brief --as-of 2024-03-06 --limit 6")
       == refusal(1, "docket: line 3: there's no \"motion filed\" line for motion \"detain\"")
-    expect run_command("missing --brief") == refusal(2, "\"missing\": no such file or folder")
+    expect run_command("missing --brief")
+      == refusal_before_copy(2, "\"missing\": no such file or folder")
   })
 }
 
@@ -1329,10 +1338,10 @@ test "a refusal says that the last client's date is still on the clipboard" with
     expect run_command("docket --as-of 2026-03-09").exit_code == 0
 
     write_file("poe.txt", "2024-03-04 indictment\n")
-    expect run_command("poe.txt --as-of 2024-03-06 --limit 3") == CommandResult {
-      exit_code: 1,
-      stderr: "speedy-trial: poe.txt: the clock hasn't started: the docket has no first appearance or arraignment\n{nothing_was_copied}",
-    }
+    expect run_command("poe.txt --as-of 2024-03-06 --limit 3") == refusal_before_copy(
+      1,
+      "poe.txt: the clock hasn't started: the docket has no first appearance or arraignment",
+    )
 
     expect Exec.calls.size == 1 and Exec.stdin_of(0) == "May 18, 2026"
   })

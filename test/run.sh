@@ -26,6 +26,18 @@ done
 
 if grep -qi final out; then fail 'a provisional deadline was called final'; fi
 
+# A refused docket is named, even with a byte that isn't UTF-8, and the last date stays copied.
+refused=$(printf 'r\377e.txt')
+echo '2026-03-02 indictment' > "$refused"
+code=0
+DISPLAY=:0 PATH="$PWD/xclip" "$PROGRAM" "$refused" 2> err || code=$?
+cat > expected <<'END'
+speedy-trial: r�e.txt: the clock hasn't started: the docket has no first appearance or arraignment
+speedy-trial: nothing was copied, so the clipboard is as it was
+END
+diff expected err && [ "$code" = 1 ] || fail "a refusal was wrong, and exited with $code"
+[ "$(cat xclip/copied)" = 'July 19, 2026 (provisional)' ] || fail 'a refusal changed the clipboard'
+
 code=0
 "$PROGRAM" docket --no-copy > /dev/full 2> err || code=$?
 [ "$code" = 3 ] || fail "lost output exited with $code"
