@@ -1381,3 +1381,238 @@ test "bad options and --help say nothing of a copy" with scenarios {
     expect not outcome.stderr.contains("copied") and Exec.calls == []
   })
 }
+
+test "a shortened continuance gets a warning, a partial overlap doesn't, and both are excluded"
+    with scenarios {
+  docket = """
+    2024-03-04 indictment
+    2024-03-04 first appearance
+    2024-03-05 continuance through 2024-03-10 with findings: complex case
+    2024-03-06 continuance through 2024-03-07 with findings: shortened
+    2024-03-09 continuance through 2024-03-11 with findings: counsel is ill
+
+    """
+
+  report = """
+    Final deadline on this docket: Thursday, March 14, 2024
+    The clock started on 2024-03-04. To the deadline: 3 days counted, 7 excluded.
+    As of 2024-03-11: 0 days counted, 3 left.
+
+    Warnings
+      Line 4: this continuance lies within that of line 3, which still stands. To shorten, undo or dispute that one, edit line 3.
+
+    Excludable periods
+      2024-03-05 to 2024-03-10  line 3, continuance of 2024-03-05: complex case
+      2024-03-06 to 2024-03-07  line 4, continuance of 2024-03-06: shortened
+      2024-03-09 to 2024-03-11  line 5, continuance of 2024-03-09: counsel is ill
+
+    Merged, so that no day is excluded twice
+      2024-03-05 to 2024-03-11  7 days excluded
+
+    Ledger
+      2024-03-05 Tue  excluded: continuance of 2024-03-05
+      2024-03-06 Wed  excluded: continuance of 2024-03-05; continuance of 2024-03-06
+      2024-03-07 Thu  excluded: continuance of 2024-03-05; continuance of 2024-03-06
+      2024-03-08 Fri  excluded: continuance of 2024-03-05
+      2024-03-09 Sat  excluded: continuance of 2024-03-05; continuance of 2024-03-09
+      2024-03-10 Sun  excluded: continuance of 2024-03-05; continuance of 2024-03-09
+      2024-03-11 Mon  excluded: continuance of 2024-03-09  <- as of this day
+      2024-03-12 Tue  day 1
+      2024-03-13 Wed  day 2
+      2024-03-14 Thu  day 3  <- deadline
+
+    """
+
+  expect_report(docket, "--as-of 2024-03-11 --limit 3", report)
+}
+
+test "of continuances with the same days, all but the first with findings lie within it"
+    with scenarios {
+  docket = """
+    2024-03-04 indictment
+    2024-03-04 first appearance
+    2024-03-05 continuance through 2024-03-07 without findings
+    2024-03-05 continuance through 2024-03-07 with findings: complex case
+    2024-03-05 disputed continuance through 2024-03-07 with findings: complex case
+    2024-03-08 continuance through 2024-03-12 without findings
+    2024-03-08 continuance from 2024-03-09 through 2024-03-10 with findings: witness is away
+
+    """
+
+  report = """
+    Final deadline on this docket: Tuesday, March 12, 2024
+    The clock started on 2024-03-04. To the deadline: 3 days counted, 5 excluded.
+    As of 2024-03-08: 1 day counted, 2 left.
+
+    Warnings
+      Line 3: this continuance lies within that of line 4, which still stands. To shorten, undo or dispute that one, edit line 4.
+      Line 5: this continuance lies within that of line 4, which still stands. To shorten, undo or dispute that one, edit line 4.
+      Line 3: this continuance has no findings, so it excludes nothing.
+      Line 6: this continuance has no findings, so it excludes nothing.
+
+    If disputed periods fall
+      Line 5: deadline 2024-03-12.
+
+    Excludable periods
+      2024-03-05 to 2024-03-07  line 4, continuance of 2024-03-05: complex case
+      2024-03-05 to 2024-03-07  line 5, continuance of 2024-03-05 (disputed): complex case
+      2024-03-09 to 2024-03-10  line 7, continuance of 2024-03-08: witness is away
+
+    Merged, so that no day is excluded twice
+      2024-03-05 to 2024-03-07  3 days excluded
+      2024-03-09 to 2024-03-10  2 days excluded
+
+    Ledger
+      2024-03-05 Tue  excluded: continuance of 2024-03-05; continuance of 2024-03-05 (disputed)
+      2024-03-06 Wed  excluded: continuance of 2024-03-05; continuance of 2024-03-05 (disputed)
+      2024-03-07 Thu  excluded: continuance of 2024-03-05; continuance of 2024-03-05 (disputed)
+      2024-03-08 Fri  day 1  <- as of this day
+      2024-03-09 Sat  excluded: continuance of 2024-03-08
+      2024-03-10 Sun  excluded: continuance of 2024-03-08
+      2024-03-11 Mon  day 2
+      2024-03-12 Tue  day 3  <- deadline
+
+    """
+
+  expect_report(docket, "--as-of 2024-03-08 --limit 3", report)
+}
+
+test "a line between the appearance and a later indictment gets no warning, and last year's does"
+    with scenarios {
+  docket = """
+    2023-12-28 indictment
+    2023-12-26 first appearance
+    2023-12-29 trial set for 2024-01-03
+    2023-01-02 trial set for 2024-01-12
+    2023-12-26 motion filed: detain
+    2023-12-27 motion decided: detain
+
+    """
+
+  report = """
+    Final deadline on this docket: Thursday, January 4, 2024
+    The clock started on 2023-12-28. To the deadline: 7 days counted, 0 excluded.
+    As of 2024-01-02: 5 days counted, 2 left.
+    Trial is set for 2024-01-03, with 6 days counted: in time, 1 to spare.
+
+    Warnings
+      Line 4: 2023-01-02 is before your client's first appearance. Check its year, or enter the earlier appearance.
+
+    Excludable periods
+      2023-12-26 to 2023-12-27  line 5, motion "detain"
+
+    Merged, so that no day is excluded twice
+      2023-12-26 to 2023-12-27  0 days excluded
+
+    Ledger
+      2023-12-29 Fri  day 1
+      2023-12-30 Sat  day 2
+      2023-12-31 Sun  day 3
+      2024-01-01 Mon  day 4
+      2024-01-02 Tue  day 5  <- as of this day
+      2024-01-03 Wed  day 6  <- trial
+      2024-01-04 Thu  day 7  <- deadline
+
+    """
+
+  expect_report(docket, "--as-of 2024-01-02 --limit 7", report)
+}
+
+test "each line of a motion before a lone arraignment gets a warning, and the indictment doesn't"
+    with scenarios {
+  docket = """
+    2024-03-01 indictment
+    2024-03-04 motion filed: bail
+    2024-03-05 motion decided: bail
+    2024-03-11 arraignment
+
+    """
+
+  report = """
+    Final deadline on this docket: Thursday, March 14, 2024
+    The clock started on 2024-03-11. To the deadline: 3 days counted, 0 excluded.
+    As of 2024-03-12: 1 day counted, 2 left.
+
+    Warnings
+      Line 2: 2024-03-04 is before your client's first appearance. Check its year, or enter the earlier appearance.
+      Line 3: 2024-03-05 is before your client's first appearance. Check its year, or enter the earlier appearance.
+
+    Excludable periods
+      2024-03-04 to 2024-03-05  line 2, motion "bail"
+      2024-03-11 to 2024-03-11  line 4, arraignment
+
+    Merged, so that no day is excluded twice
+      2024-03-04 to 2024-03-05  0 days excluded
+      2024-03-11 to 2024-03-11  0 days excluded
+
+    Ledger
+      2024-03-12 Tue  day 1  <- as of this day
+      2024-03-13 Wed  day 2
+      2024-03-14 Thu  day 3  <- deadline
+
+    """
+
+  expect_report(docket, "--as-of 2024-03-12 --limit 3", report)
+}
+
+test "long periods come first, then lines before the appearance, then continuances within another"
+    with scenarios {
+  docket = """
+    2024-03-04 indictment
+    2024-03-04 first appearance
+    2024-03-06 continuance through 2024-03-06 with findings: witness is away
+    2023-03-05 continuance through 2024-03-07 with findings: complex case
+    2024-03-08 motion filed: sever
+
+    """
+
+  report = """
+    PROVISIONAL deadline: Monday, March 11, 2024
+    The clock started on 2024-03-04. To the deadline: 3 days counted, 4 excluded.
+    As of 2024-03-08: 0 days counted, 3 left.
+
+    Warnings
+      Line 4: this period is 369 days long. Check its dates.
+      Line 4: 2023-03-05 is before your client's first appearance. Check its year, or enter the earlier appearance.
+      Line 3: this continuance lies within that of line 4, which still stands. To shorten, undo or dispute that one, edit line 4.
+      Line 5: motion "sever" is undecided, so its period is still open. It's excluded through 2024-03-08 for now.
+
+    Excludable periods
+      2023-03-05 to 2024-03-07  line 4, continuance of 2023-03-05: complex case
+      2024-03-06 to 2024-03-06  line 3, continuance of 2024-03-06: witness is away
+      2024-03-08 to 2024-03-08  line 5, motion "sever" (open)
+
+    Merged, so that no day is excluded twice
+      2023-03-05 to 2024-03-08  4 days excluded
+
+    Ledger
+      2024-03-05 Tue  excluded: continuance of 2023-03-05
+      2024-03-06 Wed  excluded: continuance of 2024-03-06; continuance of 2023-03-05
+      2024-03-07 Thu  excluded: continuance of 2023-03-05
+      2024-03-08 Fri  excluded: motion "sever" (open)  <- as of this day
+      2024-03-09 Sat  day 1
+      2024-03-10 Sun  day 2
+      2024-03-11 Mon  day 3  <- PROVISIONAL deadline
+
+    """
+
+  expect_report(docket, "--as-of 2024-03-08 --limit 3", report)
+}
+
+test "the brief line counts a line before the appearance, and a continuance within another"
+    with scenarios {
+  docket = """
+    2024-03-04 indictment
+    2024-03-04 first appearance
+    2024-03-05 continuance through 2024-03-10 with findings: complex case
+    2024-03-06 continuance through 2024-03-10 with findings: new counsel
+    2023-03-06 trial set for 2024-03-14
+
+    """
+
+  expect_report(
+    docket,
+    "--as-of 2024-03-11 --limit 3 --brief",
+    "2024-03-13  docket: 1 day counted, 2 left; trial LATE by 1; 2 warnings.\n",
+  )
+}
