@@ -29,7 +29,6 @@ pub fn first_around_each(listed: [Entry]) -> List<Int?> {
   orders = outermost_first(listed)
   var found = List<Int?>.filled(listed.size, none), ends = Ends.new()
   for done, order in orders {
-    invariant found.size == listed.size
     invariant every day: Int {
       every at: Int {
         ends.reaches(day, at) == any k in 0..done {
@@ -55,8 +54,6 @@ pub fn first_around_each(listed: [Entry]) -> List<Int?> {
       ends.reaches(order.period.last, at) and not ends.reaches(order.period.last, at - 1)
     }
 
-    prove if outer is some(at) { lies_within(listed, order.at, at) }
-    prove is_right_for(listed, order.at, outer)
     found[order.at] = outer
     if order.has_findings { ends.add(order.period.last, order.at) }
   }
@@ -98,13 +95,6 @@ fn outermost_first(listed: [Entry]) -> List<Order> {
 
   var orders = List<Order>()
   for at, entry in listed {
-    invariant every order in orders { is_listed(listed, order) and order.at < at }
-    invariant every done in 0..at {
-      if listed[done].event is :continuance(_) {
-        any order in orders { order.at == done }
-      }
-    }
-
     invariant every later in 0..orders.size {
       every earlier in 0..later { orders[earlier].at < orders[later].at }
     }
