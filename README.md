@@ -125,7 +125,7 @@ The proofs are about the count. What each line of the docket means is only teste
 - The report begins with its headline, which has the deadline and rightly says `PROVISIONAL` or `Final`. The mark in the ledger, `<- PROVISIONAL deadline` or `<- deadline`, agrees with it.
 - With `--brief`, no pager is started. The line begins with the report's deadline, has the same "As of" count and trial verdict as the report, and ends with `(provisional).` if the deadline is provisional.
 - A final deadline is copied alone, in words or, with `--brief`, as YYYY-MM-DD. A provisional one is copied with `(provisional)` at its end.
-- Every refusal of what a docket holds has a message that begins with the docket's name.
+- Every refusal of what a docket holds has a message that begins with the docket's name. Printing it, and how an odd name is shown, are only tested.
 - A run that succeeds has tried to copy the deadline, except under `--no-copy`, which never does.
 - The line under the headline says that the deadline was NOT copied exactly when the copy was tried and failed. There's also a closing message on the copy, even if the report fails.
 - A run with good options that stops before the copy says that nothing was copied, except under `--no-copy`. A run that prints that message has left the clipboard alone.
@@ -136,12 +136,13 @@ The proofs are about the count. What each line of the docket means is only teste
 - What goes in: which lines can be understood and what they mean, reading the options, the usual limit of 70 days, and finding today's date.
 - The figures that you read: the days counted and left in the "As of" count, the number in `LATE by 3` or `5 to spare`, the other totals of days, and the writing out of every date, including the deadline's.
 - The rest of the report: that it prints each warning, ledger row, trial line and count without disputed periods, in order and with the right dates and verdicts, and that nothing else in it calls a provisional deadline final.
-- The warnings' wording and line numbers, the warnings that aren't named above, and that none is raised without cause.
+- The warnings' wording, order and line numbers, the warnings that aren't named above, and that none is raised without cause.
 - The rest of the brief line: the docket's name, the number of warnings, and that a final deadline has no mark.
 - The command itself: its messages and exit codes, that it adds no refusal of its own to a docket that it has read, that a closed pipe doesn't cut off the message on the copy, and getting the text to the pager and the clipboard (with stand-ins for both).
 
 **How it's tested**
 - On generated dockets, the report and the clipboard are compared with a separate, slow count. The count without a disputed period is compared with the slow count of a docket that never had it. The brief line is compared with both the slow count and the report.
 - A fault that's planted in a generated docket has to give its line and no deadline. Each form of line is also tried with a character or a word lost or added at each place before its colon, and with spaces, accents and invisible characters that don't change how it looks.
+- The warnings of continuances within another are compared with a search of every pair, day by day, and those of lines before the first appearance are tried with either appearance left out. Each kind of refusal is tried with odd names, and with and without `--brief` and `--no-copy`.
 - The five words that aren't findings are tried in generated capitals and punctuation, and with a letter or digit added.
 - Each date from 1970 through 2100 is compared with a calendar that's kept by hand.

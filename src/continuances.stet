@@ -5,7 +5,7 @@ import ./periods { Period }
 
 // Whether the continuance at position `inner` lies within one with findings at `outer`. Of two with
 // findings and the same days, only the later lies within the other.
-pub spec fn lies_within(listed: [Entry], inner: Int, outer: Int) -> Bool {
+spec fn lies_within(listed: [Entry], inner: Int, outer: Int) -> Bool {
   listed.get(inner)?.event is some(:continuance(short))
     and listed.get(outer)?.event is some(:continuance(long))
     and long.findings is not none
@@ -14,6 +14,7 @@ pub spec fn lies_within(listed: [Entry], inner: Int, outer: Int) -> Bool {
     and (short.period != long.period or short.findings is none or outer < inner)
 }
 
+// Of the continuances that `inner` lies within, `outer` is the first in the file.
 pub spec fn is_first_around(listed: [Entry], inner: Int, outer: Int) -> Bool {
   lies_within(listed, inner, outer)
     and every earlier in 0..outer { not lies_within(listed, inner, earlier) }
@@ -29,6 +30,7 @@ pub fn first_around_each(listed: [Entry]) -> List<Int?> {
   orders = outermost_first(listed)
   var found = List<Int?>.filled(listed.size, none), ends = Ends.new()
   for done, order in orders {
+    // `ends` answers for all the continuances with findings so far, even those that it dropped.
     invariant every day: Int {
       every at: Int {
         ends.reaches(day, at) == any k in 0..done {
@@ -61,7 +63,7 @@ pub fn first_around_each(listed: [Entry]) -> List<Int?> {
   found
 }
 
-pub spec fn is_right_for(listed: [Entry], inner: Int, answer: Int?) -> Bool {
+spec fn is_right_for(listed: [Entry], inner: Int, answer: Int?) -> Bool {
   match answer {
     some(outer) => is_first_around(listed, inner, outer)
     none => every outer in 0..listed.size { not lies_within(listed, inner, outer) }
@@ -77,6 +79,7 @@ spec fn is_listed(listed: [Entry], order: Order) -> Bool {
     and order.has_findings == (given.findings is not none)
 }
 
+// Of two that begin together, the one that the other lies within comes first.
 fn Order.rank(self) -> (Int, Int, Bool, Int) {
   (@period.first, -@period.last, not @has_findings, @at)
 }
