@@ -1,24 +1,18 @@
 # Notes
 
-## Open questions about the spec
-There are none.
-
 ## Rules that must always hold
 1. No day is excluded twice: merged excludable periods never overlap.
 2. No excluded day is lost or made up: the merged periods cover exactly the days that some period on the docket covers.
 3. Every day after the start, through the deadline or a later trial day, is either counted or excluded, never both.
 4. The counted days through the deadline total exactly the statutory limit, and the deadline is the last of them.
-5. While any excludable period is open, the deadline is marked provisional, in the report, on the brief line and on the clipboard, and is never presented as final.
+5. While any excludable period is open, or any line is dated after today, the deadline is marked provisional in the report, on the brief line and on the clipboard, and is never presented as final.
 6. A continuance without the judge's findings never costs my client a day.
 7. A line that can't be understood is never skipped: I get its number and no deadline.
-8. A deadline from a docket with a line dated after today is never presented as final, on the screen or the clipboard.
-9. The report says that the copy failed exactly when it was tried and failed.
-10. Warnings and the provisional mark never move the deadline: a docket, an as-of day and a limit give the same date on whatever day they're counted.
-11. A trial is called late exactly when the days counted through its day exceed the limit, also in each count without disputed periods.
-12. A period that falls frees exactly the days that no remaining period covers, so its deadline is never later than the headline's.
-13. Trial dates and disputes never move the headline's date, or the clipboard's.
-14. The brief line gives the same deadline, counts and verdict as the full report.
-15. A run that says that nothing was copied has left the clipboard alone.
+8. What I'm told about the copy is true. The report says that it failed exactly when it was tried and failed, and a run that says that nothing was copied has left the clipboard alone.
+9. Warnings, the provisional mark, trial dates and disputes never move the headline's date or the clipboard's. A docket, an as-of day and a limit give the same date on whatever day they're counted.
+10. A trial is called late exactly when the days counted through its day exceed the limit, also in each count without disputed periods.
+11. A period that falls frees exactly the days that no remaining period covers, so its deadline is never later than the headline's.
+12. The brief line gives the same deadline, counts and verdict as the full report.
 
 ## Other rules that a user would notice
 - The federal Speedy Trial Act, 18 U.S.C. § 3161, applies, with its limit of 70 days.
