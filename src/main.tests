@@ -3,9 +3,10 @@ import exec { Script }
 import server/scenarios { CommandResult, move_clock, run_command, start_command, write_file }
 import ./cases { Case, Offset, SmallLimit, date }
 
+with scenarios
+
 const doe: [u8] = embed "../examples/doe.txt"
 const doe_report: [u8] = embed "../test/doe.out"
-const started = "2026-03-02 indictment\n2026-03-09 arraignment\n"
 
 const no_findings =
   "that says there are no findings. If the judge made none, write \"without findings\""
@@ -13,8 +14,39 @@ const no_findings =
 const not_copied = "The deadline was NOT copied to the clipboard."
 const nothing_was_copied = "speedy-trial: nothing was copied, so the clipboard is as it was\n"
 
-fn with_docket(docket: [u8], settings: [Str] = [], scene: fn()) {
-  scenarios.run(main, autostart: false, settings: settings, files: [("docket", docket)], scene)
+type Clipboard = working | broken | missing
+
+// Plays the scene on a machine that has this docket, at noon on January 7, 2027. What the command
+// copies is the input of a stand-in for xclip, which a test reads with Exec.stdin_of.
+fn with_docket(
+  docket: [u8],
+  name: Str = "docket",
+  clipboard: Clipboard = :missing,
+  settings: [Str] = [],
+  scene: fn(),
+) {
+  display: List<Str> = if clipboard is :missing { [] } else { ["DISPLAY=:0"] }
+  scenarios.run(
+    main,
+    autostart: false,
+    settings: settings + display,
+    files: [(name, docket)],
+    () => {
+      set_clock("2027-01-07T12:00:00Z")
+      Exec.only_scripts = true
+      Exec.register("xclip", Script {
+        steps: [:read_to_end],
+        code: if clipboard is :broken { 1 } else { 0 },
+      })
+
+      scene()
+    },
+  )
+}
+
+// A docket with an indictment and a first appearance on this day, and these lines from line 3 on.
+fn started_on(day: Str, lines: [Str] = []) -> Text {
+  "{day} indictment\n{day} first appearance\n" + lines.map(line => "{line}\n").join("")
 }
 
 fn run_without_copy(arguments: Str, has_terminal: Bool = false) -> CommandResult {
@@ -34,15 +66,15 @@ fn refusal_before_copy(exit_code: Int, message: Str) -> CommandResult {
   CommandResult { exit_code, stderr: "speedy-trial: {message}\n{nothing_was_copied}" }
 }
 
-test "the example docket's whole report" with scenarios {
-  with_docket(doe, [], () => {
+test "the example docket's whole report" {
+  with_docket(doe, () => {
     expect run_without_copy("docket --as-of 2026-09-01")
       == CommandResult { stdout: doe_report.utf8_lossy() }
   })
 }
 
-test "a docket with nothing open has a final deadline, under any limit" with scenarios {
-  with_docket(started, [], () => {
+test "a docket with nothing open has a final deadline, under any limit" {
+  with_docket(started_on("2026-03-09"), () => {
     expect run_command("docket --as-of 2026-03-09").stdout
       .starts_with("Final deadline on this docket: Monday, May 18, 2026\n")
     expect run_command("docket --as-of 2026-03-09 --limit 1").stdout
@@ -50,24 +82,24 @@ test "a docket with nothing open has a final deadline, under any limit" with sce
   })
 }
 
-test "the report says how much time is left" with scenarios {
-  with_docket(started, [], () => {
+test "the report says how much time is left" {
+  with_docket(started_on("2026-03-09"), () => {
     expect run_command("docket --as-of 2026-03-10").stdout.contains("1 day counted, 69 left.")
     expect run_command("docket --as-of 2026-05-18").stdout.contains("70 days counted, 0 left.")
     expect run_command("docket --as-of 2026-05-19").stdout.contains("was reached 1 day ago.")
   })
 }
 
-test "today is the date where the user is" with scenarios {
+test "today is the date where the user is" {
   (rule, today) = each(("TZ=UTC", "2026-04-02"), ("TZ=PST8", "2026-04-01"))
-  with_docket(started, [rule], () => {
+  with_docket(started_on("2026-03-09"), settings: [rule], () => {
     set_clock("2026-04-02T03:00:00Z")
     expect run_command("docket").stdout.contains("As of {today}:")
   })
 }
 
-test "a docket that can't be counted gives a reason and no deadline" with scenarios {
-  with_docket(started + "2026-04-01 motion decided: x", [], () => {
+test "a docket that can't be counted gives a reason and no deadline" {
+  with_docket(started_on("2026-03-09", ["2026-04-01 motion decided: x"]), () => {
     expect run_command("docket --as-of 2026-06-01")
       == refusal_before_copy(1, "docket: line 3: there's no \"motion filed\" line for motion \"x\"")
 
@@ -83,10 +115,10 @@ test "a docket that can't be counted gives a reason and no deadline" with scenar
   })
 }
 
-test "findings of \"none\" are refused, and don't cost the client days" with scenarios {
+test "findings of \"none\" are refused, and don't cost the client days" {
   order =
     "2026-03-02 indictment\n2026-03-02 first appearance\n2026-03-04 continuance through 2026-04-30"
-  with_docket("{order} with findings: none", [], () => {
+  with_docket("{order} with findings: none", () => {
     expect run_command("docket") == refusal_before_copy(1, "docket: line 3: {no_findings}")
 
     write_file("docket", "{order} without findings")
@@ -95,17 +127,17 @@ test "findings of \"none\" are refused, and don't cost the client days" with sce
   })
 }
 
-test "a line that isn't UTF-8 is refused by its number" with scenarios {
+test "a line that isn't UTF-8 is refused by its number" {
   section_sign: [u8; 1] = [0xa7]  // as Windows-1252 has it
   (before, after) = each(("2026-04-01 motion filed: ", " 3161\n# Peña"), ("# Peña", ""), ("", "\n"))
-  with_docket(concat([started, before, section_sign, after]), [], () => {
+  with_docket(concat([started_on("2026-03-09"), before, section_sign, after]), () => {
     expect run_command("docket --as-of 2026-06-01")
       == refusal_before_copy(2, "docket: line 3: this isn't UTF-8. Save the docket as UTF-8")
   })
 }
 
-test "a bad command line, file or time zone exits with 2" with scenarios {
-  with_docket(started, ["TZ=Nowhere/Town"], () => {
+test "a bad command line, file or time zone exits with 2" {
+  with_docket(started_on("2026-03-09"), settings: ["TZ=Nowhere/Town"], () => {
     expect run_command("missing") == refusal_before_copy(2, "\"missing\": no such file or folder")
     expect run_command("docket --limit 0") == refusal(2, "--limit must be at least 1 (see --help)")
     expect run_command("docket --as-of 2026-02-30").exit_code == 2
@@ -113,8 +145,8 @@ test "a bad command line, file or time zone exits with 2" with scenarios {
   })
 }
 
-test "on a terminal, the whole report goes to the user's pager" with scenarios {
-  with_docket(doe, ["PAGER=more"], () => {
+test "on a terminal, the whole report goes to the user's pager" {
+  with_docket(doe, settings: ["PAGER=more"], () => {
     Exec.register("sh", Script { steps: [:read_to_end] })
     expect run_without_copy("docket --as-of 2026-09-01", has_terminal: true).exit_code == 0
     expect Exec.calls.size == 1 and Exec.calls[0][2].ends_with("exec more")
@@ -122,23 +154,23 @@ test "on a terminal, the whole report goes to the user's pager" with scenarios {
   })
 }
 
-test "a pager that fails is reported" with scenarios {
-  with_docket(doe, ["PAGER=more"], () => {
+test "a pager that fails is reported" {
+  with_docket(doe, settings: ["PAGER=more"], () => {
     Exec.register("sh", Script { code: 127 })
     expect run_without_copy("docket --as-of 2026-09-01", has_terminal: true).exit_code == 3
   })
 }
 
-test "a reader that goes away ends the command quietly" with scenarios {
-  with_docket(doe, [], () => {
+test "a reader that goes away ends the command quietly" {
+  with_docket(doe, () => {
     process = start_command("docket --as-of 2026-09-01")
     process.close_output()
     expect process.wait_for_exit(1m) == 141
   })
 }
 
-test "a ledger of several pieces has every day once" with scenarios {
-  with_docket(started, [], () => {
+test "a ledger of several pieces has every day once" {
+  with_docket(started_on("2026-03-09"), () => {
     rows = run_command("docket --as-of 2026-03-09 --limit 2001").stdout
       .lines()
       .filter(line => line.contains("  day "))
@@ -147,15 +179,13 @@ test "a ledger of several pieces has every day once" with scenarios {
   })
 }
 
-test "the deadline is copied, with its mark if it's provisional" with scenarios {
+test "the deadline is copied, with its mark if it's provisional" {
   (ruling, expected) = each(
     ("", "September 23, 2026 (provisional)"),
     ("2026-08-31 motion decided: dismiss count 2", "September 22, 2026"),
   )
 
-  with_docket(concat([doe, ruling]), ["DISPLAY=:0"], () => {
-    Exec.only_scripts = true
-    Exec.register("xclip", Script { steps: [:read_to_end] })
+  with_docket(concat([doe, ruling]), clipboard: :working, () => {
     outcome = run_command("docket --as-of 2026-09-01")
     expect outcome.exit_code == 0
     expect outcome.stderr == "speedy-trial: copied to the clipboard: {expected}\n"
@@ -163,12 +193,9 @@ test "the deadline is copied, with its mark if it's provisional" with scenarios 
   })
 }
 
-test "a ruling that's only expected doesn't make the deadline final" with scenarios {
-  motion = "2026-04-01 motion filed: suppress\n2027-01-19 motion decided: suppress\n"
-  with_docket(started + motion, ["DISPLAY=:0"], () => {
-    Exec.only_scripts = true
-    Exec.register("xclip", Script { steps: [:read_to_end] })
-    set_clock("2027-01-07T12:00:00Z")
+test "a ruling that's only expected doesn't make the deadline final" {
+  motion = ["2026-04-01 motion filed: suppress", "2027-01-19 motion decided: suppress"]
+  with_docket(started_on("2026-03-09", motion), clipboard: :working, () => {
     report = run_command("docket --as-of 2027-02-01").stdout
     expect report.starts_with("PROVISIONAL deadline: Monday, March 8, 2027\n")
     expect report.contains(
@@ -201,7 +228,7 @@ test "any line that's dated after today marks the deadline, and leaves the count
   quiet_days: Offset,
   pick: Offset,
   nearby: Nearby,
-) with scenarios {
+) {
   as_of = case.latest() + quiet_days
   days = case.events().map(event => event.0)
   today = days[pick % days.size] + nearby
@@ -214,9 +241,7 @@ test "any line that's dated after today marks the deadline, and leaves the count
 
   is_final = to_come.is_empty() and not case.items.any(item => item.is_open())
   written = case.expected_deadline(70, as_of)
-  with_docket(case.lines().join("\n"), ["DISPLAY=:0"], () => {
-    Exec.only_scripts = true
-    Exec.register("xclip", Script { steps: [:read_to_end] })
+  with_docket(case.lines().join("\n"), clipboard: :working, () => {
     set_clock("{date(today)}T12:00:00Z")
     report = run_command("docket --as-of {date(as_of)}").stdout
     expect report.starts_with(if is_final { "Final" } else { "PROVISIONAL" })
@@ -241,7 +266,7 @@ test "any line that's dated after today marks the deadline, and leaves the count
   })
 }
 
-test "with --as-of, today is where the user is, or in UTC if that can't be told" with scenarios {
+test "with --as-of, today is where the user is, or in UTC if that can't be told" {
   (rule, now, mark) = each(
     ("TZ=UTC", "2026-03-08T23:59:00Z", "PROVISIONAL"),
     ("TZ=UTC", "2026-03-09T00:00:00Z", "Final"),
@@ -251,7 +276,7 @@ test "with --as-of, today is where the user is, or in UTC if that can't be told"
     ("TZ=Nowhere/Town", "2026-03-09T00:00:00Z", "Final"),
   )
 
-  with_docket(started, [rule], () => {
+  with_docket(started_on("2026-03-09"), settings: [rule], () => {
     set_clock(now)
     outcome = run_without_copy("docket --as-of 2026-04-01")
     expect outcome.exit_code == 0 and outcome.stdout.starts_with(mark)
@@ -262,13 +287,11 @@ test "what's copied and shown is the slow count for that file, day and limit" (
   case: Case,
   limit: SmallLimit,
   quiet_days: Offset,
-) with scenarios {
+) {
   today = case.latest() + quiet_days
   written = case.expected_deadline(limit, today)
   is_open = case.items.any(item => item.is_open())
-  with_docket(case.lines().join("\n"), ["DISPLAY=:0"], () => {
-    Exec.only_scripts = true
-    Exec.register("xclip", Script { steps: [:read_to_end] })
+  with_docket(case.lines().join("\n"), clipboard: :working, () => {
     set_clock("{date(today)}T12:00:00Z")
     outcome = run_command("docket --as-of {date(today)} --limit {limit}")
     expect outcome.exit_code == 0 and Exec.calls.size == 1
@@ -284,10 +307,10 @@ test "what's copied and shown is the slow count for that file, day and limit" (
   })
 }
 
-test "without a clipboard, the report is whole and the user is told" with scenarios {
+test "without a clipboard, the report is whole and the user is told" {
   whole = doe_report.utf8_lossy()
   (headline, some(rest)) = whole.cut('\n') else panic("the report has several lines")
-  with_docket(doe, [], () => {
+  with_docket(doe, () => {
     expect run_command("docket --as-of 2026-09-01") == CommandResult {
       stdout: "{headline}\n{not_copied}\n{rest}",
       stderr: "speedy-trial: couldn't reach the clipboard, so the deadline was NOT copied: September 23, 2026 (provisional)\n",
@@ -295,8 +318,8 @@ test "without a clipboard, the report is whole and the user is told" with scenar
   })
 }
 
-test "a failed copy is reported even if the reader goes away, as head does" with scenarios {
-  with_docket(doe, [], () => {
+test "a failed copy is reported even if the reader goes away, as head does" {
+  with_docket(doe, () => {
     process = start_command("docket --as-of 2026-09-01")
     process.close_output()
     expect process.wait_for_exit(1m) == 141
@@ -305,10 +328,8 @@ test "a failed copy is reported even if the reader goes away, as head does" with
   })
 }
 
-test "a failed copy can be seen while the pager is open" with scenarios {
-  with_docket(doe, ["DISPLAY=:0"], () => {
-    Exec.only_scripts = true
-    Exec.register("xclip", Script { steps: [:read_to_end], code: 1 })
+test "a failed copy can be seen while the pager is open" {
+  with_docket(doe, clipboard: :broken, () => {
     Exec.register("sh", Script { steps: [:read_to_end] })
     expect run_command("docket --as-of 2026-09-01", has_terminal: true).exit_code == 0
     expect Exec.stdin_of(Exec.calls.size - 1).lines()[..2]
@@ -316,19 +337,11 @@ test "a failed copy can be seen while the pager is open" with scenarios {
   })
 }
 
-type Clipboard = working | broken | missing
 type Reader = file | closed_pipe | pager | pager_that_is_quit | failing_pager
 
-test "the user is told once whether the deadline was copied, however the report ends"
-    with scenarios {
+test "the user is told once whether the deadline was copied, however the report ends" {
   (clipboard, reader) = (each(Clipboard.all), each(Reader.all))
-  with_docket(doe, if clipboard is :missing { [] } else { ["DISPLAY=:0"] }, () => {
-    Exec.only_scripts = true
-    Exec.register("xclip", Script {
-      steps: [:read_to_end],
-      code: if clipboard is :broken { 1 } else { 0 },
-    })
-
+  with_docket(doe, clipboard: clipboard, () => {
     Exec.register("sh", match reader {
       :pager_that_is_quit => Script {}
       :failing_pager => Script { code: 127 }
@@ -357,17 +370,10 @@ test "the user is told once whether the deadline was copied, however the report 
   })
 }
 
-test "the report's second line says that the copy failed, just when it was tried and failed"
-    with scenarios {
+test "the report's second line says that the copy failed, just when it was tried and failed" {
   (clipboard, is_tried, is_paged) = (each(Clipboard.all), each(true, false), each(true, false))
-  docket = each(started, started + "2026-04-01 motion filed")
-  with_docket(docket, if clipboard is :missing { [] } else { ["DISPLAY=:0"] }, () => {
-    Exec.only_scripts = true
-    Exec.register("xclip", Script {
-      steps: [:read_to_end],
-      code: if clipboard is :broken { 1 } else { 0 },
-    })
-
+  docket = each(started_on("2026-03-09"), started_on("2026-03-09", ["2026-04-01 motion filed"]))
+  with_docket(docket, clipboard: clipboard, () => {
     Exec.register("sh", Script { steps: [:read_to_end] })
     var expected = run_without_copy("docket").stdout.lines().map(line => "{line}")
     expect not expected.any(line => line.contains("clipboard"))
@@ -380,8 +386,8 @@ test "the report's second line says that the copy failed, just when it was tried
   })
 }
 
-test "the clipboard is left alone after a mistake, or on request" with scenarios {
-  with_docket(doe, ["DISPLAY=:0"], () => {
+test "the clipboard is left alone after a mistake, or on request" {
+  with_docket(doe, clipboard: :working, () => {
     expect run_command("docket --as-of 2026-08-01").exit_code == 1
     expect run_command("docket --as-of 2026-09-01 --no-copy").exit_code == 0
     expect run_command("docket --as-of 2026-09-01 --no-copy --brief").exit_code == 0
@@ -460,7 +466,7 @@ test "one fault anywhere in a docket gives its line, and no deadline" (
   fault: Fault,
   gaps: [Offset; 3],
   has_cr_lf: Bool,
-) with scenarios {
+) {
   today = case.latest()
   var lines: List<Text> = ["# United States v. Doe", ""] + case.lines()
 
@@ -472,9 +478,7 @@ test "one fault anywhere in a docket gives its line, and no deadline" (
   }
 
   ending = if has_cr_lf { "\r\n" } else { "\n" }
-  with_docket(lines.join(ending), ["DISPLAY=:0"], () => {
-    Exec.only_scripts = true
-    Exec.register("xclip", Script { steps: [:read_to_end] })
+  with_docket(lines.join(ending), clipboard: :working, () => {
     outcome = run_command("docket --as-of {date(today)}")
     expect outcome.stderr.starts_with("speedy-trial: docket: line {number}: ")
     expect outcome.stderr.ends_with("\n{nothing_was_copied}")
@@ -488,15 +492,14 @@ test "one fault anywhere in a docket gives its line, and no deadline" (
   })
 }
 
-// Runs the command on January 7, 2027, and expects this report and nothing else.
+// Expects this report and nothing else.
 fn expect_report(docket: Str, options: Str, report: Str) {
-  with_docket(docket, [], () => {
-    set_clock("2027-01-07T12:00:00Z")
+  with_docket(docket, () => {
     expect run_without_copy("docket {options}") == CommandResult { stdout: report }
   })
 }
 
-test "a docket that's all still to come has a warning for each line, in order" with scenarios {
+test "a docket that's all still to come has a warning for each line, in order" {
   docket = """
     2099-03-02 indictment
     2099-03-06 motion decided: suppress
@@ -536,8 +539,7 @@ test "a docket that's all still to come has a warning for each line, in order" w
   expect_report(docket, "--as-of 2099-03-06 --limit 4", report)
 }
 
-test "a later as-of day, or a continuance that runs past today, leaves the deadline final"
-    with scenarios {
+test "a later as-of day, or a continuance that runs past today, leaves the deadline final" {
   docket = """
     2024-03-04 indictment
     2024-03-04 first appearance
@@ -569,7 +571,7 @@ test "a later as-of day, or a continuance that runs past today, leaves the deadl
   expect_report(docket, "--as-of 2099-01-06 --limit 3", report)
 }
 
-test "findings that only begin with \"no\" exclude their continuance" with scenarios {
+test "findings that only begin with \"no\" exclude their continuance" {
   docket = """
     2024-03-04 indictment
     2024-03-04 first appearance
@@ -602,8 +604,7 @@ test "findings that only begin with \"no\" exclude their continuance" with scena
   expect_report(docket, "--as-of 2024-03-08 --limit 3", report)
 }
 
-test "a period of 366 days gets a warning, one of 365 doesn't, and the deadline is final"
-    with scenarios {
+test "a period of 366 days gets a warning, one of 365 doesn't, and the deadline is final" {
   docket = """
     2024-03-04 indictment
     2024-03-04 first appearance
@@ -642,7 +643,7 @@ test "a period of 366 days gets a warning, one of 365 doesn't, and the deadline 
   expect_report(docket, "--as-of 2024-03-06 --limit 2", report)
 }
 
-test "open periods, and those after the deadline, can be too long as well" with scenarios {
+test "open periods, and those after the deadline, can be too long as well" {
   docket = """
     2024-03-04 indictment
     2024-03-04 first appearance
@@ -682,7 +683,7 @@ test "open periods, and those after the deadline, can be too long as well" with 
   expect_report(docket, "--as-of 2024-03-06 --limit 2", report)
 }
 
-test "a line that's still to come is pointed out before a long period" with scenarios {
+test "a line that's still to come is pointed out before a long period" {
   docket = """
     2024-03-04 indictment
     2024-03-04 first appearance
@@ -717,8 +718,7 @@ test "a line that's still to come is pointed out before a long period" with scen
   expect_report(docket, "--as-of 2099-01-15 --limit 3", report)
 }
 
-test "findings that say there are none are refused by their line, even after real ones"
-    with scenarios {
+test "findings that say there are none are refused by their line, even after real ones" {
   (orders, line) = each(
     ("2024-03-05 continuance through 2024-03-08 with findings: None.\n", 3),
     (
@@ -728,25 +728,20 @@ test "findings that say there are none are refused by their line, even after rea
     ),
   )
 
-  with_docket("2024-03-04 indictment\n2024-03-04 first appearance\n{orders}", [], () => {
+  with_docket(started_on("2024-03-04") + orders, () => {
     expect run_without_copy("docket --as-of 2024-03-08 --limit 3")
       == refusal(1, "docket: line {line}: {no_findings}")
   })
 }
 
-// Runs the command on a docket that has these lines from line 3 on, and expects this refusal.
-fn expect_refusal(lines: [Str], message: Str) {
-  with_docket(
-    "2024-03-04 indictment\n2024-03-04 first appearance\n{lines.join("\n")}\n",
-    [],
-    () => {
-      expect run_without_copy("docket --as-of 2024-03-08 --limit 3")
-        == refusal(1, "docket: {message}")
-    },
-  )
+fn expect_refusal(docket: Str, message: Str) {
+  with_docket(docket, () => {
+    expect run_without_copy("docket --as-of 2024-03-08 --limit 3")
+      == refusal(1, "docket: {message}")
+  })
 }
 
-test "two trial orders of one date are refused, even if a later one governs" with scenarios {
+test "two trial orders of one date are refused, even if a later one governs" {
   orders = [
     "2024-03-05 trial set for 2024-03-20",
     "2024-03-06 trial set for 2024-03-21",
@@ -754,19 +749,19 @@ test "two trial orders of one date are refused, even if a later one governs" wit
   ]
 
   expect_refusal(
-    orders,
+    started_on("2024-03-04", orders),
     "line 5: line 3 is a trial order of the same date. Keep just the one that governs",
   )
 }
 
-test "a trial that's before its order is refused" with scenarios {
+test "a trial that's before its order is refused" {
   expect_refusal(
-    ["2024-03-06 trial set for 2024-03-05"],
+    started_on("2024-03-04", ["2024-03-06 trial set for 2024-03-05"]),
     "line 3: a trial can't be before its order",
   )
 }
 
-test "a trial after the deadline is in time if every day since is excluded" with scenarios {
+test "a trial after the deadline is in time if every day since is excluded" {
   docket = """
     2024-03-04 indictment
     2024-03-04 first appearance
@@ -805,8 +800,8 @@ test "a trial after the deadline is in time if every day since is excluded" with
   expect_report(docket, "--as-of 2024-03-07 --limit 3", report)
 }
 
-test "the numbers in the trial's line take commas" with scenarios {
-  with_docket(started + "2026-03-09 trial set for 2032-03-09", [], () => {
+test "the numbers in the trial's line take commas" {
+  with_docket(started_on("2026-03-09", ["2026-03-09 trial set for 2032-03-09"]), () => {
     expect run_without_copy("docket --as-of 2026-03-09").stdout.lines()[3]
       == "Trial is set for 2032-03-09, with 2,192 days counted: LATE by 2,122."
     expect run_without_copy("docket --as-of 2026-03-09 --limit 4000").stdout.lines()[3]
@@ -814,7 +809,7 @@ test "the numbers in the trial's line take commas" with scenarios {
   })
 }
 
-test "a late trial whose date has passed is counted, marked and pointed out" with scenarios {
+test "a late trial whose date has passed is counted, marked and pointed out" {
   docket = """
     2024-03-04 indictment
     2024-03-04 first appearance
@@ -856,14 +851,17 @@ test "a late trial whose date has passed is counted, marked and pointed out" wit
   expect_report(docket, "--as-of 2024-03-14 --limit 3", report)
 }
 
-test "a ruling can't be disputed" with scenarios {
+test "a ruling can't be disputed" {
   expect_refusal(
-    ["2024-03-05 motion filed: detain", "2024-03-06 disputed motion decided: detain"],
+    started_on("2024-03-04", [
+      "2024-03-05 motion filed: detain",
+      "2024-03-06 disputed motion decided: detain",
+    ]),
     "line 4: only motion filed, competency exam ordered, codefendant delay began and a continuance with findings can be disputed",
   )
 }
 
-test "two disputed periods that overlap are counted without each, and without both" with scenarios {
+test "two disputed periods that overlap are counted without each, and without both" {
   docket = """
     2024-03-04 indictment
     2024-03-04 first appearance
@@ -908,8 +906,7 @@ test "two disputed periods that overlap are counted without each, and without bo
   expect_report(docket, "--as-of 2024-03-12 --limit 4", report)
 }
 
-test "an objection can be worth nothing, and with no trial date its line stops at the deadline"
-    with scenarios {
+test "an objection can be worth nothing, and with no trial date its line stops at the deadline" {
   docket = """
     2024-03-04 indictment
     2024-03-04 first appearance
@@ -951,7 +948,7 @@ test "an objection can be worth nothing, and with no trial date its line stops a
   expect_report(docket, "--as-of 2024-03-08 --limit 3", report)
 }
 
-test "every count is provisional, even if the only open period is the disputed one" with scenarios {
+test "every count is provisional, even if the only open period is the disputed one" {
   docket = """
     2024-03-04 indictment
     2024-03-04 first appearance
@@ -993,91 +990,86 @@ test "every count is provisional, even if the only open period is the disputed o
   expect_report(docket, "--as-of 2024-03-08 --limit 4", report)
 }
 
-test "under \"If disputed periods fall\", days take commas and a line's number doesn't"
-    with scenarios {
+test "under \"If disputed periods fall\", days take commas and a line's number doesn't" {
   order = "2026-03-10 disputed continuance through 2032-03-09 with findings: crowded calendar"
-  with_docket("{started}2026-03-09 trial set for 2032-03-09{"\n".repeat(1000)}{order}", [], () => {
-    set_clock("2027-01-07T12:00:00Z")
+  docket =
+    started_on("2026-03-09", ["2026-03-09 trial set for 2032-03-09", "\n".repeat(999) + order])
+  with_docket(docket, () => {
     expect run_without_copy("docket").stdout
       .contains("\n  Line 1003: deadline 2026-05-18, trial LATE by 2,122.\n")
   })
 }
 
-// Runs the command with --brief on a docket whose clock starts on March 1, 2024, and that has these
-// lines from line 3 on.
-fn expect_brief(name: Str, lines: [Str], options: Str, line: Str) {
-  docket = "2024-03-01 indictment\n2024-03-01 first appearance\n{lines.join("\n")}\n"
-  scenarios.run(main, autostart: false, files: [(name, docket)], () => {
-    set_clock("2027-01-07T12:00:00Z")
+fn expect_brief(name: Str, docket: Str, options: Str, line: Str) {
+  with_docket(docket, name: name, () => {
     expect run_without_copy("'{name}' --brief {options}") == CommandResult { stdout: "{line}\n" }
   })
 }
 
-test "the brief line has the deadline, the docket's name and the count" with scenarios {
+test "the brief line has the deadline, the docket's name and the count" {
   expect_brief(
     "doe.txt",
-    [
+    started_on("2024-03-01", [
       "2024-03-03 motion filed: detain",
       "2024-03-05 motion decided: detain",
       "2024-03-06 continuance from 2024-03-08 through 2024-03-08 with findings: witness is away",
-    ],
+    ]),
     "--as-of 2024-03-06 --limit 6",
     "2024-03-11  doe.txt: 2 days counted, 4 left.",
   )
 }
 
-test "the brief line has the trial's verdict before the number of warnings" with scenarios {
+test "the brief line has the trial's verdict before the number of warnings" {
   expect_brief(
     "roe.txt",
-    [
+    started_on("2024-03-01", [
       "2024-03-03 motion filed: detain",
       "2024-03-05 motion decided: detain",
       "2024-03-02 trial set for 2024-03-12",
-    ],
+    ]),
     "--as-of 2024-03-06 --limit 6",
     "2024-03-10  roe.txt: 2 days counted, 4 left; trial LATE by 2; 1 warning.",
   )
 }
 
-test "the brief line says when the limit was reached" with scenarios {
+test "the brief line says when the limit was reached" {
   expect_brief(
     "poe.txt",
-    [
+    started_on("2024-03-01", [
       "2024-03-04 continuance through 2024-03-12 without findings",
       "2024-03-11 motion filed: dismiss",
       "2024-03-12 motion decided: dismiss",
-    ],
+    ]),
     "--as-of 2024-03-14 --limit 6",
     "2024-03-07  poe.txt: the limit was reached 7 days ago; 2 warnings.",
   )
 }
 
-test "the brief line keeps a disputed period excluded, and the name as it was typed"
-    with scenarios {
+test "the brief line keeps a disputed period excluded, and the name as it was typed" {
   expect_brief(
     "clients/jane doe.txt",
-    [
+    started_on("2024-03-01", [
       "2024-03-02 disputed continuance through 2024-03-10 with findings: counsel needs time",
       "2024-03-02 trial set for 2024-03-14",
-    ],
+    ]),
     "--as-of 2024-03-11 --limit 4",
     "2024-03-14  clients/jane doe.txt: 1 day counted, 3 left; trial in time, 0 to spare.",
   )
 }
 
-test "the brief line on the deadline itself has a trial that day in time" with scenarios {
+test "the brief line on the deadline itself has a trial that day in time" {
   expect_brief(
     "moe.txt",
-    ["2024-03-02 trial set for 2024-03-05"],
+    started_on("2024-03-01", ["2024-03-02 trial set for 2024-03-05"]),
     "--as-of 2024-03-05 --limit 4",
     "2024-03-05  moe.txt: 4 days counted, 0 left; trial in time, 0 to spare.",
   )
 }
 
-test "the numbers in the brief line take commas" with scenarios {
+test "the numbers in the brief line take commas" {
   docket = "2020-01-06 indictment\n2020-01-06 arraignment\n2020-01-06 trial set for 2024-03-15\n"
   line = "2020-03-16  old.txt: the limit was reached 1,459 days ago; trial LATE by 1,460"
-  with_docket("", [], () => {
+  with_docket("", () => {
     command = "old.txt --brief --as-of 2024-03-14 --limit 70"
     write_file("old.txt", docket)
     expect run_without_copy(command) == CommandResult { stdout: "{line}.\n" }
@@ -1090,9 +1082,9 @@ test "the numbers in the brief line take commas" with scenarios {
   })
 }
 
-test "a refused docket gets its usual message, and no brief line" with scenarios {
-  docket = "2024-03-01 indictment\n2024-03-01 first appearance\n2024-03-04 motion decided: detain\n"
-  with_docket(docket, [], () => {
+test "a refused docket gets its usual message, and no brief line" {
+  docket = started_on("2024-03-01", ["2024-03-04 motion decided: detain"])
+  with_docket(docket, () => {
     expect run_without_copy("docket --brief --as-of 2024-03-06 --limit 6")
       == refusal(1, "docket: line 3: there's no \"motion filed\" line for motion \"detain\"")
     expect run_command("missing --brief")
@@ -1100,36 +1092,42 @@ test "a refused docket gets its usual message, and no brief line" with scenarios
   })
 }
 
-test "the brief line marks a deadline that an open period makes provisional" with scenarios {
+test "the brief line marks a deadline that an open period makes provisional" {
   expect_brief(
     "doe.txt",
-    ["2024-03-03 motion filed: detain", "2024-03-02 trial set for 2024-03-12"],
+    started_on("2024-03-01", [
+      "2024-03-03 motion filed: detain",
+      "2024-03-02 trial set for 2024-03-12",
+    ]),
     "--as-of 2024-03-06 --limit 6",
     "2024-03-11  doe.txt: 1 day counted, 5 left; trial LATE by 1; 1 warning (provisional).",
   )
 }
 
-test "the brief line marks a deadline from a line that's still to come" with scenarios {
+test "the brief line marks a deadline from a line that's still to come" {
   expect_brief(
     "doe.txt",
-    ["2024-03-03 motion filed: detain", "2027-01-08 motion decided: detain"],
+    started_on("2024-03-01", [
+      "2024-03-03 motion filed: detain",
+      "2027-01-08 motion decided: detain",
+    ]),
     "--as-of 2027-01-08 --limit 6",
     "2027-01-13  doe.txt: 1 day counted, 5 left; 3 warnings (provisional).",
   )
 }
 
-test "a docket's name can't break the brief line in two" with scenarios {
+test "a docket's name can't break the brief line in two" {
   (name, shown) = each(("Peña.txt", "Peña.txt"), ("doe\nroe.txt", "doe\u{fffd}roe.txt"))
   expect_brief(
     name,
-    [],
+    started_on("2024-03-01"),
     "--as-of 2024-03-01 --limit 3",
     "2024-03-04  {shown}: 0 days counted, 3 left.",
   )
 }
 
-test "the brief line isn't paged, even on a terminal" with scenarios {
-  with_docket(started, ["PAGER=more"], () => {
+test "the brief line isn't paged, even on a terminal" {
+  with_docket(started_on("2026-03-09"), settings: ["PAGER=more"], () => {
     outcome = run_without_copy("--brief ./docket --as-of 2026-03-10", has_terminal: true)
     expect outcome.exit_code == 0 and Exec.calls == []
     expect outcome.stdout.lines() == ["2026-05-18  ./docket: 1 day counted, 69 left."]
@@ -1141,9 +1139,9 @@ test "the brief line says what the report does, and has the slow count's deadlin
   limit: SmallLimit,
   quiet_days: Offset,
   nearby: Nearby,
-) with scenarios {
+) {
   as_of = case.latest() + quiet_days
-  with_docket(case.lines().join("\n"), [], () => {
+  with_docket(case.lines().join("\n"), () => {
     set_clock("{date(case.latest() + nearby)}T12:00:00Z")
     command = "docket --as-of {date(as_of)} --limit {limit}"
     report = run_without_copy(command).stdout
@@ -1166,17 +1164,14 @@ test "the brief line says what the report does, and has the slow count's deadlin
   })
 }
 
-test "with --brief, the deadline is copied as YYYY-MM-DD, with its mark if it's provisional"
-    with scenarios {
+test "with --brief, the deadline is copied as YYYY-MM-DD, with its mark if it's provisional" {
   (lines, expected) = each(
     ("", "2026-05-18"),
     ("2026-04-01 motion filed", "2026-05-20 (provisional)"),
     ("2026-04-01 motion filed\n2026-04-02 motion decided", "2026-05-20 (provisional)"),
   )
 
-  with_docket(started + lines, ["DISPLAY=:0"], () => {
-    Exec.only_scripts = true
-    Exec.register("xclip", Script { steps: [:read_to_end] })
+  with_docket(started_on("2026-03-09") + lines, clipboard: :working, () => {
     set_clock("2026-04-01T12:00:00Z")
     outcome = run_command("docket --brief --as-of 2026-04-02")
     expect outcome.exit_code == 0 and Exec.calls.size == 1 and Exec.stdin_of(0) == expected
@@ -1184,10 +1179,9 @@ test "with --brief, the deadline is copied as YYYY-MM-DD, with its mark if it's 
   })
 }
 
-test "with --brief, a failed copy is reported beside the line, or if the reader goes away"
-    with scenarios {
+test "with --brief, a failed copy is reported beside the line, or if the reader goes away" {
   said = "speedy-trial: couldn't reach the clipboard, so the deadline was NOT copied: 2026-05-18\n"
-  with_docket(started, [], () => {
+  with_docket(started_on("2026-03-09"), () => {
     expect run_command("docket --brief --as-of 2026-03-10")
       == CommandResult { stdout: "2026-05-18  docket: 1 day counted, 69 left.\n", stderr: said }
 
@@ -1197,15 +1191,15 @@ test "with --brief, a failed copy is reported beside the line, or if the reader 
   })
 }
 
-test "--help mentions --brief" with scenarios {
-  with_docket("", [], () => { expect run_command("--help").stdout.contains("\n  --brief ") })
+test "--help mentions --brief" {
+  with_docket("", () => { expect run_command("--help").stdout.contains("\n  --brief ") })
 }
 
 fn before_appearance(line: Int, day: Str) -> Text {
   "Line {line}: {day} is before your client's first appearance. Check its year, or enter the earlier appearance."
 }
 
-test "a trial order with last year's date is pointed out" with scenarios {
+test "a trial order with last year's date is pointed out" {
   docket = """
     2026-12-01 indictment
     2026-12-01 first appearance
@@ -1213,15 +1207,14 @@ test "a trial order with last year's date is pointed out" with scenarios {
     2026-01-05 trial set for 2027-03-15
     """
 
-  with_docket(docket, [], () => {
-    set_clock("2027-01-07T12:00:00Z")
+  with_docket(docket, () => {
     report = run_without_copy("docket").stdout
     expect report.lines()[3].ends_with("in time, 8 to spare.")
     expect warnings_in(report) == [before_appearance(4, "2026-01-05")]
   })
 }
 
-test "a motion before the arraignment shows that the first appearance was left out" with scenarios {
+test "a motion before the arraignment shows that the first appearance was left out" {
   docket = """
     2026-03-02 indictment
     2026-03-04 motion filed: bail
@@ -1230,8 +1223,7 @@ test "a motion before the arraignment shows that the first appearance was left o
 
     """
 
-  with_docket(docket, [], () => {
-    set_clock("2027-01-07T12:00:00Z")
+  with_docket(docket, () => {
     report = run_without_copy("docket").stdout
     expect report.starts_with("Final deadline on this docket: Monday, June 29, 2026\n")
     expect warnings_in(report)
@@ -1250,7 +1242,7 @@ test "just the lines before the earliest appearance are pointed out, apart from 
   case: Case,
   is_reversed: Bool,
   entered: Appearances,
-) with scenarios {
+) {
   (left_out, appeared) = match entered {
     :both => ("", min(case.appeared, case.arraigned))
     :only_the_first => ("arraignment", case.appeared)
@@ -1267,7 +1259,7 @@ test "just the lines before the earliest appearance are pointed out, apart from 
     }
   }
 
-  with_docket(events.map(((day, event)) => "{date(day)} {event}\n").join(""), [], () => {
+  with_docket(events.map(((day, event)) => "{date(day)} {event}\n").join(""), () => {
     set_clock("{date(case.latest())}T12:00:00Z")
     report = run_without_copy("docket").stdout
     expect warnings_in(report).first_items(expected.size) == expected
@@ -1276,9 +1268,9 @@ test "just the lines before the earliest appearance are pointed out, apart from 
   })
 }
 
-test "a client who drops off the list is named" with scenarios {
-  docket = "2024-03-04 indictment\n2024-03-04 first appearance\n2024-03-05 motion decided: bail\n"
-  scenarios.run(main, autostart: false, files: [("clients/roe.txt", docket)], () => {
+test "a client who drops off the list is named" {
+  docket = started_on("2024-03-04", ["2024-03-05 motion decided: bail"])
+  with_docket(docket, name: "clients/roe.txt", () => {
     expect run_without_copy("clients/roe.txt --as-of 2024-03-06 --limit 3 --brief")
       == refusal(1, "clients/roe.txt: line 3: there's no \"motion filed\" line for motion \"bail\"")
   })
@@ -1288,10 +1280,10 @@ test "a client who drops off the list is named" with scenarios {
 fn each_refused_docket() -> (List<u8>, Int, Text) {
   not_utf8: [u8; 1] = [0xa7]
   (text, exit_code, reason) = each(
-    (started + "# ", 2, "line 3: this isn't UTF-8. Save the docket as UTF-8"),
-    (started + "2026-04-01 trial", 1, "line 3: write \"trial set for DATE\""),
+    (started_on("2026-03-09") + "# ", 2, "line 3: this isn't UTF-8. Save the docket as UTF-8"),
+    (started_on("2026-03-09", ["2026-04-01 trial"]), 1, "line 3: write \"trial set for DATE\""),
     (
-      started + "2026-04-01 motion decided",
+      started_on("2026-03-09", ["2026-04-01 motion decided"]),
       1,
       "line 3: there's no \"motion filed\" line for motion",
     ),
@@ -1311,8 +1303,7 @@ fn each_refused_docket() -> (List<u8>, Int, Text) {
   (if exit_code == 2 { concat([text, not_utf8]) } else { concat([text]) }, exit_code, reason)
 }
 
-test "every refusal of what a docket holds begins with its name, as the brief line shows it"
-    with scenarios {
+test "every refusal of what a docket holds begins with its name, as the brief line shows it" {
   (docket, exit_code, reason) = each_refused_docket()
   (name, shown) = each(
     ("clients/jane doe.txt", "clients/jane doe.txt"),
@@ -1321,20 +1312,18 @@ test "every refusal of what a docket holds begins with its name, as the brief li
     ("doe\n\t\u{202e}roe.txt", "doe\u{fffd}\u{fffd}\u{fffd}roe.txt"),
   )
 
-  scenarios.run(main, autostart: false, files: [(name, docket)], () => {
+  with_docket(docket, name: name, () => {
     command = "'{name}' --as-of 9999-12-01"
     expect run_without_copy(command) == refusal(exit_code, "{shown}: {reason}")
     expect run_without_copy("{command} --brief") == refusal(exit_code, "{shown}: {reason}")
 
-    write_file(name, started)
+    write_file(name, started_on("2026-03-09"))
     expect run_without_copy("{command} --brief").stdout.starts_with("2026-05-18  {shown}: ")
   })
 }
 
-test "a refusal says that the last client's date is still on the clipboard" with scenarios {
-  with_docket(started, ["DISPLAY=:0"], () => {
-    Exec.only_scripts = true
-    Exec.register("xclip", Script { steps: [:read_to_end] })
+test "a refusal says that the last client's date is still on the clipboard" {
+  with_docket(started_on("2026-03-09"), clipboard: :working, () => {
     expect run_command("docket --as-of 2026-03-09").exit_code == 0
 
     write_file("poe.txt", "2024-03-04 indictment\n")
@@ -1349,21 +1338,18 @@ test "a refusal says that the last client's date is still on the clipboard" with
 
 type EarlyStop = refusal | unreadable_file | bad_time_zone
 
-test "each run that stops before the copy ends by saying so, except under --no-copy"
-    with scenarios {
+test "each run that stops before the copy ends by saying so, except under --no-copy" {
   (docket, arguments, zone, exit_code) = match each(EarlyStop.all) {
     :refusal => {
       (refused, code, _) = each_refused_docket()
       (refused, "docket --as-of 9999-12-01", "UTC", code)
     }
-    :unreadable_file => (concat([started]), each("missing", "."), "UTC", 2)
-    :bad_time_zone => (concat([started]), "docket", "Nowhere/Town", 2)
+    :unreadable_file => (concat([started_on("2026-03-09")]), each("missing", "."), "UTC", 2)
+    :bad_time_zone => (concat([started_on("2026-03-09")]), "docket", "Nowhere/Town", 2)
   }
 
   command = arguments + each("", " --brief")
-  with_docket(docket, ["DISPLAY=:0", "TZ={zone}"], () => {
-    Exec.only_scripts = true
-    Exec.register("xclip", Script { steps: [:read_to_end] })
+  with_docket(docket, clipboard: :working, settings: ["TZ={zone}"], () => {
     quiet = run_without_copy(command)
     expect quiet.exit_code == exit_code and quiet.stderr.lines().size == 1
     expect not quiet.stderr.contains("copied")
@@ -1373,17 +1359,16 @@ test "each run that stops before the copy ends by saying so, except under --no-c
   })
 }
 
-test "bad options and --help say nothing of a copy" with scenarios {
+test "bad options and --help say nothing of a copy" {
   arguments = each("", "docket --limit 0", "docket --as-of 2026-02-30", "docket --short", "--help")
-  with_docket(started, ["DISPLAY=:0"], () => {
+  with_docket(started_on("2026-03-09"), clipboard: :working, () => {
     outcome = run_command(arguments)
     expect outcome.exit_code == if arguments == "--help" { 0 } else { 2 }
     expect not outcome.stderr.contains("copied") and Exec.calls == []
   })
 }
 
-test "a shortened continuance gets a warning, a partial overlap doesn't, and both are excluded"
-    with scenarios {
+test "a shortened continuance gets a warning, a partial overlap doesn't, and both are excluded" {
   docket = """
     2024-03-04 indictment
     2024-03-04 first appearance
@@ -1426,8 +1411,7 @@ test "a shortened continuance gets a warning, a partial overlap doesn't, and bot
   expect_report(docket, "--as-of 2024-03-11 --limit 3", report)
 }
 
-test "of continuances with the same days, all but the first with findings lie within it"
-    with scenarios {
+test "of continuances with the same days, all but the first with findings lie within it" {
   docket = """
     2024-03-04 indictment
     2024-03-04 first appearance
@@ -1477,8 +1461,7 @@ test "of continuances with the same days, all but the first with findings lie wi
   expect_report(docket, "--as-of 2024-03-08 --limit 3", report)
 }
 
-test "a line between the appearance and a later indictment gets no warning, and last year's does"
-    with scenarios {
+test "a line between the appearance and a later indictment gets no warning, and last year's does" {
   docket = """
     2023-12-28 indictment
     2023-12-26 first appearance
@@ -1518,8 +1501,7 @@ test "a line between the appearance and a later indictment gets no warning, and 
   expect_report(docket, "--as-of 2024-01-02 --limit 7", report)
 }
 
-test "each line of a motion before a lone arraignment gets a warning, and the indictment doesn't"
-    with scenarios {
+test "each line of a motion before a lone arraignment gets a warning, and the indictment doesn't" {
   docket = """
     2024-03-01 indictment
     2024-03-04 motion filed: bail
@@ -1555,8 +1537,7 @@ test "each line of a motion before a lone arraignment gets a warning, and the in
   expect_report(docket, "--as-of 2024-03-12 --limit 3", report)
 }
 
-test "long periods come first, then lines before the appearance, then continuances within another"
-    with scenarios {
+test "long periods come first, then lines before the appearance, then continuances within another" {
   docket = """
     2024-03-04 indictment
     2024-03-04 first appearance
@@ -1599,8 +1580,7 @@ test "long periods come first, then lines before the appearance, then continuanc
   expect_report(docket, "--as-of 2024-03-08 --limit 3", report)
 }
 
-test "the brief line counts a line before the appearance, and a continuance within another"
-    with scenarios {
+test "the brief line counts a line before the appearance, and a continuance within another" {
   docket = """
     2024-03-04 indictment
     2024-03-04 first appearance
