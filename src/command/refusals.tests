@@ -2,7 +2,7 @@
 import server/scenarios { CommandResult, run_command, write_file }
 import /src/cases { Case, Offset, date }
 import /src/entries
-import /src/main { run_without_copy, started_on, with_docket }
+import /src/main { Clipboard, run_without_copy, started_on, with_docket }
 
 with scenarios
 
@@ -20,35 +20,83 @@ fn refusal_before_copy(exit_code: Int, message: Str) -> CommandResult {
   CommandResult { exit_code, stderr: "speedy-trial: {message}\n{nothing_was_copied}" }
 }
 
-// Each way to refuse what a docket holds: its bytes, the exit code and the reason.
-fn each_refused_docket() -> (List<u8>, Int, Text) {
-  not_utf8: [u8; 1] = [0xa7]
-  (text, exit_code, reason) = each(
-    (started_on("2026-03-09") + "# ", 2, "line 3: this isn't UTF-8. Save the docket as UTF-8"),
-    (started_on("2026-03-09", ["2026-04-01 trial"]), 1, "line 3: write \"trial set for DATE\""),
-    (
-      started_on("2026-03-09", ["2026-04-01 motion decided"]),
-      1,
-      "line 3: there's no \"motion filed\" line for motion",
-    ),
-    ("", 1, "the clock hasn't started: the docket has no indictment or information"),
-    (
-      "2026-03-02 indictment",
-      1,
-      "the clock hasn't started: the docket has no first appearance or arraignment",
-    ),
-    (
-      "9999-12-01 indictment\n9999-12-01 arraignment",
-      1,
-      "the deadline would be after the year 9999",
-    ),
-  )
+data Refused {
+  docket: List<u8>,
+  reason: Text,
+  exit_code: Int = 1,
+  options: Text = "--as-of 2024-03-08 --limit 3",
+}
 
-  (if exit_code == 2 { concat([text, not_utf8]) } else { concat([text]) }, exit_code, reason)
+// A docket whose clock has started, and that's refused for these lines, which begin at line 3.
+fn bad_lines(lines: [Str], reason: Str) -> Refused {
+  Refused { docket: started_on("2024-03-04", lines).into_bytes(), reason }
+}
+
+// The same, with a byte that isn't UTF-8 between two texts.
+fn bad_byte(before: Str, after: Str) -> Refused {
+  section_sign: [u8; 1] = [0xa7]  // as Windows-1252 has it
+  Refused {
+    docket: concat([started_on("2024-03-04"), before, section_sign, after]),
+    reason: "line 3: this isn't UTF-8. Save the docket as UTF-8",
+    exit_code: 2,
+  }
+}
+
+// Each way to refuse what a docket holds. To test another, add it here.
+fn each_refused_docket() -> Refused {
+  each(
+    bad_byte("2024-03-05 motion filed: ", " 3161\n# Peña"),
+    bad_byte("# Peña", ""),
+    bad_byte("", "\n"),
+    bad_lines(["2024-03-05 trial"], "line 3: write \"trial set for DATE\""),
+    bad_lines(["2024-03-06 trial set for 2024-03-05"], "line 3: a trial can't be before its order"),
+    bad_lines(
+      ["2024-03-05 continuance through 2024-03-08 with findings: None."],
+      "line 3: {no_findings}",
+    ),
+    bad_lines(
+      [
+        "2024-03-05 continuance through 2024-03-06 with findings: complex case",
+        "2024-03-07 continuance through 2024-03-08 with findings: N/A",
+      ],
+      "line 4: {no_findings}",
+    ),
+    bad_lines(
+      ["2024-03-05 motion filed: detain", "2024-03-06 disputed motion decided: detain"],
+      "line 4: only motion filed, competency exam ordered, codefendant delay began and a continuance with findings can be disputed",
+    ),
+    bad_lines(["2024-03-05 motion decided"], "line 3: there's no \"motion filed\" line for motion"),
+    bad_lines(
+      ["2024-03-05 motion decided: bail"],
+      "line 3: there's no \"motion filed\" line for motion \"bail\"",
+    ),
+    bad_lines(
+      [
+        "2024-03-05 trial set for 2024-03-20",
+        "2024-03-06 trial set for 2024-03-21",
+        "2024-03-05 trial set for 2024-03-22",
+      ],
+      "line 5: line 3 is a trial order of the same date. Keep just the one that governs",
+    ),
+    Refused {
+      docket: [],
+      reason: "the clock hasn't started: the docket has no indictment or information",
+      options: "",
+    },
+    Refused {
+      docket: copy "2024-03-04 indictment".bytes,
+      reason: "the clock hasn't started: the docket has no first appearance or arraignment",
+    },
+    Refused {
+      docket: started_on("9999-12-01").into_bytes(),
+      reason: "the deadline would be after the year 9999",
+      options: "--as-of 9999-12-01",
+    },
+  )
 }
 
 test "every refusal of what a docket holds begins with its name, as the brief line shows it" {
-  (docket, exit_code, reason) = each_refused_docket()
+  refused = each_refused_docket()
   (name, shown) = each(
     ("clients/jane doe.txt", "clients/jane doe.txt"),
     ("Peña.txt", "Peña.txt"),
@@ -56,110 +104,13 @@ test "every refusal of what a docket holds begins with its name, as the brief li
     ("doe\n\t\u{202e}roe.txt", "doe\u{fffd}\u{fffd}\u{fffd}roe.txt"),
   )
 
-  with_docket(docket, name: name, () => {
-    command = "'{name}' --as-of 9999-12-01"
-    expect run_without_copy(command) == refusal(exit_code, "{shown}: {reason}")
-    expect run_without_copy("{command} --brief") == refusal(exit_code, "{shown}: {reason}")
+  with_docket(refused.docket, name: name, () => {
+    expected = refusal(refused.exit_code, "{shown}: {refused.reason}")
+    expect run_without_copy("'{name}' {refused.options}") == expected
+    expect run_without_copy("'{name}' {refused.options} --brief") == expected
 
     write_file(name, started_on("2026-03-09"))
-    expect run_without_copy("{command} --brief").stdout.starts_with("2026-05-18  {shown}: ")
-  })
-}
-
-test "a docket that can't be counted gives a reason and no deadline" {
-  with_docket(started_on("2026-03-09", ["2026-04-01 motion decided: x"]), () => {
-    expect run_command("docket --as-of 2026-06-01")
-      == refusal_before_copy(1, "docket: line 3: there's no \"motion filed\" line for motion \"x\"")
-
-    write_file("docket", "")
-    expect run_command("docket") == refusal_before_copy(
-      1,
-      "docket: the clock hasn't started: the docket has no indictment or information",
-    )
-
-    write_file("docket", "9999-12-01 indictment\n9999-12-01 arraignment")
-    expect run_command("docket --as-of 9999-12-01")
-      == refusal_before_copy(1, "docket: the deadline would be after the year 9999")
-  })
-}
-
-test "a line that isn't UTF-8 is refused by its number" {
-  section_sign: [u8; 1] = [0xa7]  // as Windows-1252 has it
-  (before, after) = each(("2026-04-01 motion filed: ", " 3161\n# Peña"), ("# Peña", ""), ("", "\n"))
-  with_docket(concat([started_on("2026-03-09"), before, section_sign, after]), () => {
-    expect run_command("docket --as-of 2026-06-01")
-      == refusal_before_copy(2, "docket: line 3: this isn't UTF-8. Save the docket as UTF-8")
-  })
-}
-
-test "findings that say there are none are refused by their line, even after real ones" {
-  (orders, line) = each(
-    ("2024-03-05 continuance through 2024-03-08 with findings: None.\n", 3),
-    (
-      "2024-03-05 continuance through 2024-03-06 with findings: complex case\n"
-        + "2024-03-07 continuance through 2024-03-08 with findings: N/A\n",
-      4,
-    ),
-  )
-
-  with_docket(started_on("2024-03-04") + orders, () => {
-    expect run_without_copy("docket --as-of 2024-03-08 --limit 3")
-      == refusal(1, "docket: line {line}: {no_findings}")
-  })
-}
-
-fn expect_refusal(docket: Str, message: Str) {
-  with_docket(docket, () => {
-    expect run_without_copy("docket --as-of 2024-03-08 --limit 3")
-      == refusal(1, "docket: {message}")
-  })
-}
-
-test "two trial orders of one date are refused, even if a later one governs" {
-  orders = [
-    "2024-03-05 trial set for 2024-03-20",
-    "2024-03-06 trial set for 2024-03-21",
-    "2024-03-05 trial set for 2024-03-22",
-  ]
-
-  expect_refusal(
-    started_on("2024-03-04", orders),
-    "line 5: line 3 is a trial order of the same date. Keep just the one that governs",
-  )
-}
-
-test "a trial that's before its order is refused" {
-  expect_refusal(
-    started_on("2024-03-04", ["2024-03-06 trial set for 2024-03-05"]),
-    "line 3: a trial can't be before its order",
-  )
-}
-
-test "a ruling can't be disputed" {
-  expect_refusal(
-    started_on("2024-03-04", [
-      "2024-03-05 motion filed: detain",
-      "2024-03-06 disputed motion decided: detain",
-    ]),
-    "line 4: only motion filed, competency exam ordered, codefendant delay began and a continuance with findings can be disputed",
-  )
-}
-
-test "a refused docket gets its usual message, and no brief line" {
-  docket = started_on("2024-03-01", ["2024-03-04 motion decided: detain"])
-  with_docket(docket, () => {
-    expect run_without_copy("docket --brief --as-of 2024-03-06 --limit 6")
-      == refusal(1, "docket: line 3: there's no \"motion filed\" line for motion \"detain\"")
-    expect run_command("missing --brief")
-      == refusal_before_copy(2, "\"missing\": no such file or folder")
-  })
-}
-
-test "a client who drops off the list is named" {
-  docket = started_on("2024-03-04", ["2024-03-05 motion decided: bail"])
-  with_docket(docket, name: "clients/roe.txt", () => {
-    expect run_without_copy("clients/roe.txt --as-of 2024-03-06 --limit 3 --brief")
-      == refusal(1, "clients/roe.txt: line 3: there's no \"motion filed\" line for motion \"bail\"")
+    expect run_without_copy("'{name}' --brief").stdout.starts_with("2026-05-18  {shown}: ")
   })
 }
 
@@ -177,7 +128,8 @@ test "findings of \"none\" are refused, and don't cost the client days" {
 
 test "a bad command line, file or time zone exits with 2" {
   with_docket(started_on("2026-03-09"), settings: ["TZ=Nowhere/Town"], () => {
-    expect run_command("missing") == refusal_before_copy(2, "\"missing\": no such file or folder")
+    expect run_command(each("missing", "missing --brief"))
+      == refusal_before_copy(2, "\"missing\": no such file or folder")
     expect run_command("docket --limit 0") == refusal(2, "--limit must be at least 1 (see --help)")
     expect run_command("docket --as-of 2026-02-30").exit_code == 2
     expect run_command("docket").exit_code == 2
@@ -212,15 +164,15 @@ type EarlyStop = refusal | unreadable_file | bad_time_zone
 test "each run that stops before the copy ends by saying so, except under --no-copy" {
   (docket, arguments, zone, exit_code) = match each(EarlyStop.all) {
     :refusal => {
-      (refused, code, _) = each_refused_docket()
-      (refused, "docket --as-of 9999-12-01", "UTC", code)
+      refused = each_refused_docket()
+      (refused.docket, "docket {refused.options}", "UTC", refused.exit_code)
     }
     :unreadable_file => (concat([started_on("2026-03-09")]), each("missing", "."), "UTC", 2)
     :bad_time_zone => (concat([started_on("2026-03-09")]), "docket", "Nowhere/Town", 2)
   }
 
   command = arguments + each("", " --brief")
-  with_docket(docket, clipboard: :working, settings: ["TZ={zone}"], () => {
+  with_docket(docket, clipboard: each(Clipboard.working, :missing), settings: ["TZ={zone}"], () => {
     quiet = run_without_copy(command)
     expect quiet.exit_code == exit_code and quiet.stderr.lines().size == 1
     expect not quiet.stderr.contains("copied")
