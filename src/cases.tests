@@ -4,6 +4,7 @@ import time { Date }
 
 pub type Offset = Int where 0 <= it <= 60
 pub type SmallLimit = Int where 1 <= it <= 90
+pub type Nearby = Int where -1 <= it <= 1
 
 // A `length` of none means that the docket doesn't end it.
 pub type Item =
