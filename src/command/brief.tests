@@ -2,7 +2,7 @@
 import server/scenarios { CommandResult, run_command, write_file }
 import /src/cases { Case, Nearby, Offset, SmallLimit, date }
 import /src/main {
-  doe, expect_report, run_without_copy, set_clock, started_on, warnings_in, with_docket,
+  expect_report, run_without_copy, set_clock, started_on, warnings_in, with_docket,
 }
 
 with scenarios
@@ -127,6 +127,26 @@ test "the brief line marks a deadline from a line that's still to come" {
     ]),
     "--as-of 2027-01-08 --limit 6",
     "2027-01-13  doe.txt: 1 day counted, 5 left; 3 warnings (provisional).",
+  )
+}
+
+test "the brief line is the same whatever the docket's capitals, spaces and line endings" {
+  lines = [
+    "# United States v. Doe",
+    "",
+    "2024-03-04 INDICTMENT",
+    "2024-03-04  First Appearance",
+    "2024-03-05 motion filed: dismiss count\u{a0}2",
+    "2024-03-06 motion decided:dismiss  count 2",
+    "2024-03-08 Disputed motion filed: sever",
+    "2024-03-05 trial set for 2024-03-14",
+  ]
+
+  expect_brief(
+    "doe.txt",
+    lines.join("\r\n") + "\r\n",
+    "--as-of 2024-03-09 --limit 4",
+    "2024-03-12  doe.txt: 1 day counted, 3 left; trial LATE by 2; 1 warning (provisional).",
   )
 }
 

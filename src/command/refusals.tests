@@ -78,6 +78,22 @@ fn each_refused_docket() -> Refused {
       ],
       "line 5: line 3 is a trial order of the same date. Keep just the one that governs",
     ),
+    bad_lines(
+      [
+        "2024-03-05 motion filed: sever",
+        "2024-03-07 motion submitted: sever",
+        "2024-03-06 motion decided: sever",
+      ],
+      "line 5: this can't be dated before line 4",
+    ),
+    bad_lines(
+      ["2024-03-05 motion filed: sever", "2024-03-06 disputed motion filed: sever"],
+      "line 4: this repeats line 3. Give each one its own name, after a colon",
+    ),
+    bad_lines(
+      ["2024-03-05 motion filed: sever", "2024-03-09 motion decided: sever"],
+      "line 4: 2024-03-09 is still to come on 2024-03-08. To count as of a later day, use --as-of",
+    ),
     Refused {
       docket: [],
       reason: "the clock hasn't started: the docket has no indictment or information",

@@ -62,6 +62,44 @@ test "findings that only begin with \"no\" exclude their continuance" {
   expect_report(docket, "--as-of 2024-03-08 --limit 3", report)
 }
 
+test "each arraignment excludes its day, and periods that touch are merged" {
+  docket = """
+    2024-03-01 indictment
+    2024-03-04 arraignment
+    2024-03-06 arraignment
+    2024-03-07 competency exam ordered
+    2024-03-08 competency decided
+
+    """
+
+  report = """
+    Final deadline on this docket: Monday, March 11, 2024
+    The clock started on 2024-03-04. To the deadline: 4 days counted, 3 excluded.
+    As of 2024-03-09: 2 days counted, 2 left.
+
+    Excludable periods
+      2024-03-04 to 2024-03-04  line 2, arraignment
+      2024-03-06 to 2024-03-06  line 3, arraignment
+      2024-03-07 to 2024-03-08  line 4, competency exam
+
+    Merged, so that no day is excluded twice
+      2024-03-04 to 2024-03-04  0 days excluded
+      2024-03-06 to 2024-03-08  3 days excluded
+
+    Ledger
+      2024-03-05 Tue  day 1
+      2024-03-06 Wed  excluded: arraignment
+      2024-03-07 Thu  excluded: competency exam
+      2024-03-08 Fri  excluded: competency exam
+      2024-03-09 Sat  day 2  <- as of this day
+      2024-03-10 Sun  day 3
+      2024-03-11 Mon  day 4  <- deadline
+
+    """
+
+  expect_report(docket, "--as-of 2024-03-09 --limit 4", report)
+}
+
 test "a ledger of several pieces has every day once" {
   with_docket(started_on("2026-03-09"), () => {
     rows = run_command("docket --as-of 2026-03-09 --limit 2001").stdout

@@ -85,6 +85,30 @@ test "a late trial whose date has passed is counted, marked and pointed out" {
   expect_report(docket, "--as-of 2024-03-14 --limit 3", report)
 }
 
+test "a trial on the day that the clock starts has no days counted, and no row" {
+  docket = """
+    2024-03-01 first appearance
+    2024-03-01 trial set for 2024-03-04
+    2024-03-04 indictment
+
+    """
+
+  report = """
+    Final deadline on this docket: Thursday, March 7, 2024
+    The clock started on 2024-03-04. To the deadline: 3 days counted, 0 excluded.
+    As of 2024-03-04: 0 days counted, 3 left.
+    Trial is set for 2024-03-04, with 0 days counted: in time, 3 to spare.
+
+    Ledger
+      2024-03-05 Tue  day 1
+      2024-03-06 Wed  day 2
+      2024-03-07 Thu  day 3  <- deadline
+
+    """
+
+  expect_report(docket, "--as-of 2024-03-04 --limit 3", report)
+}
+
 test "the numbers in the trial's line take commas" {
   with_docket(started_on("2026-03-09", ["2026-03-09 trial set for 2032-03-09"]), () => {
     expect run_without_copy("docket --as-of 2026-03-09").stdout.lines()[3]

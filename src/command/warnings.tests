@@ -327,6 +327,44 @@ test "of continuances with the same days, all but the first with findings lie wi
   expect_report(docket, "--as-of 2024-03-08 --limit 3", report)
 }
 
+test "a motion that's decided after 30 days under advisement is pointed out, and is closed" {
+  docket = """
+    2024-02-01 first appearance
+    2024-02-02 motion filed: suppress
+    2024-02-05 motion submitted: suppress
+    2024-03-04 information
+    2024-03-08 motion decided: suppress
+
+    """
+
+  report = """
+    Final deadline on this docket: Monday, March 11, 2024
+    The clock started on 2024-03-04. To the deadline: 5 days counted, 2 excluded.
+    As of 2024-03-08: 2 days counted, 3 left.
+
+    Warnings
+      Line 2: motion "suppress" excludes nothing after 2024-03-06, its 30th day under advisement.
+
+    Excludable periods
+      2024-02-02 to 2024-03-06  line 2, motion "suppress"
+
+    Merged, so that no day is excluded twice
+      2024-02-02 to 2024-03-06  2 days excluded
+
+    Ledger
+      2024-03-05 Tue  excluded: motion "suppress"
+      2024-03-06 Wed  excluded: motion "suppress"
+      2024-03-07 Thu  day 1
+      2024-03-08 Fri  day 2  <- as of this day
+      2024-03-09 Sat  day 3
+      2024-03-10 Sun  day 4
+      2024-03-11 Mon  day 5  <- deadline
+
+    """
+
+  expect_report(docket, "--as-of 2024-03-08 --limit 5", report)
+}
+
 test "a line that's still to come is pointed out before a long period" {
   docket = """
     2024-03-04 indictment
@@ -403,4 +441,52 @@ test "long periods come first, then lines before the appearance, then continuanc
     """
 
   expect_report(docket, "--as-of 2024-03-08 --limit 3", report)
+}
+
+test "open periods come next, then the other periods, unused text, a weekend and a passed trial" {
+  docket = """
+    2024-03-04 indictment: two counts
+    2024-03-05 continuance through 2024-03-06 without findings
+    2024-02-01 first appearance: with counsel
+    2024-03-11 codefendant delay began: Roe
+    2024-02-02 motion filed: detain
+    2024-03-06 motion decided: detain
+    2024-03-05 trial set for 2024-03-08
+
+    """
+
+  report = """
+    PROVISIONAL deadline: Saturday, March 9, 2024
+    The clock started on 2024-03-04. To the deadline: 3 days counted, 2 excluded.
+    As of 2024-03-12: the limit was reached 3 days ago.
+    Trial is set for 2024-03-08, with 2 days counted: in time, 1 to spare (provisional).
+
+    Warnings
+      Line 4: codefendant delay "Roe" hasn't ended, so its period is still open. It's excluded through 2024-03-12 for now.
+      Line 4: this period begins after the deadline, and doesn't move it.
+      Line 5: motion "detain" has no "motion submitted" line. If it was under advisement for over 30 days, too much is excluded.
+      Line 1: "two counts" is ignored, and this line is taken as your client's indictment or information.
+      Line 2: this continuance has no findings, so it excludes nothing.
+      Line 3: "with counsel" is ignored, and this line is taken as your client's first appearance.
+      The deadline is on a weekend, and hasn't been moved. See Fed. R. Crim. P. 45(a).
+      Line 7: this trial date has passed. If trial didn't begin then, enter the new date.
+
+    Excludable periods
+      2024-02-02 to 2024-03-06  line 5, motion "detain"
+      2024-03-11 to 2024-03-12  line 4, codefendant delay "Roe" (open)
+
+    Merged, so that no day is excluded twice
+      2024-02-02 to 2024-03-06  2 days excluded
+      2024-03-11 to 2024-03-12  0 days excluded
+
+    Ledger
+      2024-03-05 Tue  excluded: motion "detain"
+      2024-03-06 Wed  excluded: motion "detain"
+      2024-03-07 Thu  day 1
+      2024-03-08 Fri  day 2  <- trial
+      2024-03-09 Sat  day 3  <- PROVISIONAL deadline
+
+    """
+
+  expect_report(docket, "--as-of 2024-03-12 --limit 3", report)
 }
