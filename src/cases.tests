@@ -85,8 +85,8 @@ pub fn Item.is_open(self) -> Bool {
   self is :motion(_, _, none) | :exam(_, none) | :delay(_, none)
 }
 
-fn Item.stops_clock(self, day: Int, today: Int) -> Bool {
-  if @is_open() and day > today { return false }
+fn Item.stops_clock(self, day: Int, as_of: Int) -> Bool {
+  if @is_open() and day > as_of { return false }
   match self {
     :motion(filed, none, length) | :exam(filed, length) | :delay(filed, length) =>
       day >= filed and (length is none or (length is some(n) and day <= filed + n))
@@ -100,14 +100,14 @@ fn Item.stops_clock(self, day: Int, today: Int) -> Bool {
 pub fn Case.start(self) -> Int { max(@indicted, min(@appeared, @arraigned)) }
 
 // How many things on the docket exclude this day.
-pub fn Case.grounds(self, day: Int, today: Int) -> Int {
-  @items.count(item => item.stops_clock(day, today)) + if day == @arraigned { 1 } else { 0 }
+pub fn Case.grounds(self, day: Int, as_of: Int) -> Int {
+  @items.count(item => item.stops_clock(day, as_of)) + if day == @arraigned { 1 } else { 0 }
 }
 
-pub fn Case.disputed_grounds(self, day: Int, today: Int) -> Int {
+pub fn Case.disputed_grounds(self, day: Int, as_of: Int) -> Int {
   var found = 0
   for at, item in @items {
-    if @is_disputed(at) and item.stops_clock(day, today) { found += 1 }
+    if @is_disputed(at) and item.stops_clock(day, as_of) { found += 1 }
   }
 
   found
@@ -118,21 +118,21 @@ pub fn Case.trial(self) -> Int? {
   ordered + try @trial_orders.get(ordered)
 }
 
-pub fn Case.deadline(self, limit: Int, today: Int) -> Int {
+pub fn Case.deadline(self, limit: Int, as_of: Int) -> Int {
   var day = @start(), counted = 0
   while counted < limit {
     day += 1
-    if @grounds(day, today) == 0 { counted += 1 }
+    if @grounds(day, as_of) == 0 { counted += 1 }
   }
 
   day
 }
 
 // Each line of the ledger through `last`, as its date and either its count or "x".
-pub fn Case.expected_ledger(self, last: Int, today: Int) -> List<Text> {
+pub fn Case.expected_ledger(self, last: Int, as_of: Int) -> List<Text> {
   var lines = List<Text>(), counted = 0
   for day in @start() + 1..last + 1 {
-    is_stopped = @grounds(day, today) > 0
+    is_stopped = @grounds(day, as_of) > 0
     if not is_stopped { counted += 1 }
     lines.push(if is_stopped { "{date(day)} x" } else { "{date(day)} {counted}" })
   }
@@ -140,18 +140,18 @@ pub fn Case.expected_ledger(self, last: Int, today: Int) -> List<Text> {
   lines
 }
 
-pub fn Case.counted_through(self, last: Int, today: Int) -> Int {
-  @expected_ledger(last, today).count(line => not line.ends_with("x"))
+pub fn Case.counted_through(self, last: Int, as_of: Int) -> Int {
+  @expected_ledger(last, as_of).count(line => not line.ends_with("x"))
 }
 
-pub fn Case.expected_deadline(self, limit: Int, today: Int) -> Text {
-  last = date(@deadline(limit, today))
+pub fn Case.expected_deadline(self, limit: Int, as_of: Int) -> Text {
+  last = date(@deadline(limit, as_of))
   "{time.month_names[last.month - 1]} {last.day}, {last.year}"
 }
 
 // Returns none if no trial is set.
-pub fn Case.expected_verdict(self, limit: Int, today: Int) -> Text? {
-  spare = limit - @counted_through(try @trial(), today)
+pub fn Case.expected_verdict(self, limit: Int, as_of: Int) -> Text? {
+  spare = limit - @counted_through(try @trial(), as_of)
   if spare >= 0 { "in time, {spare} to spare" } else { "LATE by {-spare}" }
 }
 

@@ -13,6 +13,12 @@ fn in_days(count: Int) -> Text {
   if count == 1 { "1 day" } else { "{count} days" }
 }
 
+// The count is made on the as-of day, so no line is still to come.
+fn count_of(docket: Str, as_of: Int, limit: SmallLimit) -> TrialClock {
+  day = date(as_of).day_number()
+  TrialClock(Docket(entries.parse(docket), day), limit, today: day)
+}
+
 fn report_of(clock: TrialClock) -> Text {
   var bytes = List<u8>()
   write(clock, copy_failed: false, piece => bytes.extend(piece))
@@ -25,18 +31,17 @@ test "the report agrees with a slow count" (
   quiet_days: Offset,
   is_reversed: Bool,
 ) {
-  today = case.latest() + quiet_days
+  as_of = case.latest() + quiet_days
   text = (if is_reversed { case.lines().reversed() } else { case.lines() }).join("\n") + "\n"
-  as_of = date(today).day_number()
-  clock = TrialClock(Docket(entries.parse(text), as_of), limit, today: as_of)
+  clock = count_of(text, as_of, limit)
   report = report_of(clock)
 
   (top, some(rows)) = report.cut_text("\nLedger\n") else panic("there's no ledger")
-  deadline = case.deadline(limit, today)
-  expected = case.expected_ledger(max(deadline, case.trial() else deadline), today)
+  deadline = case.deadline(limit, as_of)
+  expected = case.expected_ledger(max(deadline, case.trial() else deadline), as_of)
   expect rows.lines().map(line => shortened(line)) == expected
 
-  written = case.expected_deadline(limit, today)
+  written = case.expected_deadline(limit, as_of)
   expect top.lines()[0].ends_with(written)
 
   open = case.items.count(item => item.is_open())
@@ -55,30 +60,30 @@ test "the report agrees with a slow count" (
   expect top.lines()[1]
     == "The clock started on {date(start)}. To the deadline: {in_days(limit)} counted, {deadline - start - limit} excluded."
 
-  late = today - deadline
-  used = expected.first_items(today - start).count(line => not line.ends_with("x"))
+  late = as_of - deadline
+  used = expected.first_items(as_of - start).count(line => not line.ends_with("x"))
   standing = if late > 0 {
     "the limit was reached {in_days(late)} ago"
   } else {
     "{in_days(used)} counted, {limit - used} left"
   }
 
-  expect top.lines()[2] == "As of {date(today)}: {standing}."
+  expect top.lines()[2] == "As of {date(as_of)}: {standing}."
 
   stop = if open > 0 { " (provisional)." } else { "." }
-  expect top.lines()[3] == match (case.trial(), case.expected_verdict(limit, today)) {
-    (some(trial), some(verdict)) => "Trial is set for {date(trial)}, with {in_days(case.counted_through(trial, today))} counted: {verdict}{stop}"
+  expect top.lines()[3] == match (case.trial(), case.expected_verdict(limit, as_of)) {
+    (some(trial), some(verdict)) => "Trial is set for {date(trial)}, with {in_days(case.counted_through(trial, as_of))} counted: {verdict}{stop}"
     else => ""
   }
 
-  has_passed = case.trial() is some(trial) and trial < today
+  has_passed = case.trial() is some(trial) and trial < as_of
   expect top.count("this trial date has passed") == if has_passed { 1 } else { 0 }
 
   // Each mark is on its own day's row, and on no other.
   for at, row in rows.lines() {
     day = start + 1 + at
     var marks = List<Str>()
-    if day == today { marks.push("as of this day") }
+    if day == as_of { marks.push("as of this day") }
     if day == case.trial() { marks.push("trial") }
     if day == deadline {
       marks.push(if open > 0 { "PROVISIONAL deadline" } else { "deadline" })
@@ -93,11 +98,11 @@ test "the report agrees with a slow count" (
   listed = top.lines().filter(line => line.contains("  line ")).map(line => line.words().list())
   expect listed.map(words => words[0]).is_sorted()
   for at, row in rows.lines() {
-    grounds = case.grounds(start + 1 + at, today)
+    grounds = case.grounds(start + 1 + at, as_of)
     day = "{date(start + 1 + at)}"
     expect listed.count(words => words[0] <= day <= words[2]) == grounds
     expect row.count("excluded: ") + row.count("; ") == grounds
-    expect row.count(" (disputed)") == case.disputed_grounds(start + 1 + at, today)
+    expect row.count(" (disputed)") == case.disputed_grounds(start + 1 + at, as_of)
   }
 }
 
@@ -120,10 +125,9 @@ test "each count without disputed periods is the slow count of a docket that nev
   limit: SmallLimit,
   quiet_days: Offset,
 ) {
-  today = case.latest() + quiet_days
-  as_of = date(today).day_number()
+  as_of = case.latest() + quiet_days
   lines = case.lines()
-  clock = TrialClock(Docket(entries.parse(lines.join("\n")), as_of), limit, today: as_of)
+  clock = count_of(lines.join("\n"), as_of, limit)
 
   // The disputed lines are in the same order as their items.
   var disputed = List<Int>(), falling = List<(Text, List<Int>)>()
@@ -140,8 +144,8 @@ test "each count without disputed periods is the slow count of a docket that nev
   var expected = if disputed.is_empty() { "" } else { "\nIf disputed periods fall\n" }
   for (name, fallen) in falling {
     rest = case.without(fallen)
-    expected += "  {name}: deadline {date(rest.deadline(limit, today))}"
-    if rest.expected_verdict(limit, today) is some(verdict) { expected += ", trial {verdict}" }
+    expected += "  {name}: deadline {date(rest.deadline(limit, as_of))}"
+    if rest.expected_verdict(limit, as_of) is some(verdict) { expected += ", trial {verdict}" }
     expected += if case.items.any(item => item.is_open()) { " (provisional).\n" } else { ".\n" }
   }
 

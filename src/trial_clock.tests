@@ -23,7 +23,7 @@ test "a motion that's filed before the start excludes only the days after it" {
     == final("2026-05-21")
 }
 
-test "an undecided motion stops the clock through today, and the deadline is provisional" {
+test "an undecided motion stops the clock through the as-of day, and the deadline is provisional" {
   // 22 days count in March, and the other 48 from June 2.
   expect deadline_with(["2026-04-01 motion filed"]) == provisional("2026-07-19")
 }

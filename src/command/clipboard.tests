@@ -42,12 +42,12 @@ test "what's copied and shown is the slow count for that file, day and limit" (
   limit: SmallLimit,
   quiet_days: Offset,
 ) {
-  today = case.latest() + quiet_days
-  written = case.expected_deadline(limit, today)
+  as_of = case.latest() + quiet_days
+  written = case.expected_deadline(limit, as_of)
   is_open = case.items.any(item => item.is_open())
   with_docket(case.lines().join("\n"), clipboard: :working, () => {
-    set_clock("{date(today)}T12:00:00Z")
-    outcome = run_command("docket --as-of {date(today)} --limit {limit}")
+    set_clock("{date(as_of)}T12:00:00Z")
+    outcome = run_command("docket --as-of {date(as_of)} --limit {limit}")
     expect outcome.exit_code == 0 and Exec.calls.size == 1
     expect Exec.stdin_of(0) == if is_open { "{written} (provisional)" } else { written }
 
@@ -55,7 +55,7 @@ test "what's copied and shown is the slow count for that file, day and limit" (
     expect headline.starts_with(if is_open { "PROVISIONAL" } else { "Final" })
     expect headline.ends_with(written)
 
-    in_digits = "{date(case.deadline(limit, today))}"
+    in_digits = "{date(case.deadline(limit, as_of))}"
     expect run_command("docket --brief --limit {limit}").stdout.starts_with("{in_digits}  docket: ")
     expect Exec.stdin_of(1) == if is_open { "{in_digits} (provisional)" } else { in_digits }
   })

@@ -221,44 +221,44 @@ type Fault =
   | disputed_ruling(entries.Kind)
 
 // Returns the lines to add for a fault. All but the last would be fine by themselves.
-fn Fault.lines(self, today: Int) -> List<Text> {
-  now = date(today)
+fn Fault.lines(self, as_of: Int) -> List<Text> {
+  day = date(as_of)
   match self {
-    :future_event(days) => ["{date(today + 1 + days)} arraignment"]
-    :future_ruling(days) => ["{now} motion filed: x", "{date(today + 1 + days)} motion decided: x"]
+    :future_event(days) => ["{date(as_of + 1 + days)} arraignment"]
+    :future_ruling(days) => ["{day} motion filed: x", "{date(as_of + 1 + days)} motion decided: x"]
     :repeated_name(kind, days) => [
-      "{now} {kind.began}: x y",
-      "{date(today - days)} {kind.began}:x  y",
+      "{day} {kind.began}: x y",
+      "{date(as_of - days)} {kind.began}:x  y",
     ]
-    :second_ruling(kind) => ["{now} {kind.began}", "{now} {kind.ended}", "{now} {kind.ended}"]
-    :second_indictment => ["{now} information"]
+    :second_ruling(kind) => ["{day} {kind.began}", "{day} {kind.ended}", "{day} {kind.ended}"]
+    :second_indictment => ["{day} information"]
     :ruling_before_filing(kind, days) => [
-      "{now} {kind.began}: x",
-      "{date(today - 1 - days)} {kind.ended}: x",
+      "{day} {kind.began}: x",
+      "{date(as_of - 1 - days)} {kind.ended}: x",
     ]
     :submitted_before_filing(days) => [
-      "{now} motion filed: x",
-      "{date(today - 1 - days)} motion submitted: x",
+      "{day} motion filed: x",
+      "{date(as_of - 1 - days)} motion submitted: x",
     ]
     :ruling_before_submission(days) => [
-      "{date(today - 1 - days)} motion filed: x",
-      "{now} motion submitted: x",
-      "{date(today - 1)} motion decided: x",
+      "{date(as_of - 1 - days)} motion filed: x",
+      "{day} motion submitted: x",
+      "{date(as_of - 1)} motion decided: x",
     ]
-    :misspelled_name(kind) => ["{now} {kind.began}: x", "{now} {kind.ended}: X"]
-    :wrong_kind => ["{now} competency exam ordered: x", "{now} motion decided: x"]
-    :unknown_event => ["{now} motion withdrawn: x"]
+    :misspelled_name(kind) => ["{day} {kind.began}: x", "{day} {kind.ended}: X"]
+    :wrong_kind => ["{day} competency exam ordered: x", "{day} motion decided: x"]
+    :unknown_event => ["{day} motion withdrawn: x"]
     :impossible_date => ["2027-02-29 arraignment"]
     :backward_continuance(days) => [
-      "{now} continuance through {date(today - 1 - days)} with findings: x",
+      "{day} continuance through {date(as_of - 1 - days)} with findings: x",
     ]
-    :missing_findings => ["{now} continuance through {now} with findings"]
-    :hidden_line => ["# a note\r{now} motion filed: x"]
-    :disputed_ruling(kind) => ["{now} {kind.began}: x", "{now} disputed {kind.ended}: x"]
-    :future_trial_order(days) => ["{date(today + 1)} trial set for {date(today + 1 + days)}"]
+    :missing_findings => ["{day} continuance through {day} with findings"]
+    :hidden_line => ["# a note\r{day} motion filed: x"]
+    :disputed_ruling(kind) => ["{day} {kind.began}: x", "{day} disputed {kind.ended}: x"]
+    :future_trial_order(days) => ["{date(as_of + 1)} trial set for {date(as_of + 1 + days)}"]
     :trial_before_order(days) => ["{date(-1)} trial set for {date(-2 - days)}"]
     :second_trial_order(days) => [
-      "{date(-1)} trial set for {now}",
+      "{date(-1)} trial set for {day}",
       "{date(-1)} trial set for {date(days)}",
     ]
   }
@@ -270,27 +270,27 @@ test "one fault anywhere in a docket gives its line, and no deadline" (
   gaps: [Offset; 3],
   has_cr_lf: Bool,
 ) {
-  today = case.latest()
+  as_of = case.latest()
   var lines: List<Text> = ["# United States v. Doe", ""] + case.lines()
 
   // The new lines are scattered in order, and a second indictment comes after the first.
   var number = if fault is :second_indictment { 3 } else { 0 }
-  for at, line in fault.lines(today) {
+  for at, line in fault.lines(as_of) {
     number += 1 + gaps[at] % (lines.size - number + 1)
     lines.insert(number - 1, line)
   }
 
   ending = if has_cr_lf { "\r\n" } else { "\n" }
   with_docket(lines.join(ending), clipboard: :working, () => {
-    outcome = run_command("docket --as-of {date(today)}")
+    outcome = run_command("docket --as-of {date(as_of)}")
     expect outcome.stderr.starts_with("speedy-trial: docket: line {number}: ")
     expect outcome.stderr.ends_with("\n{nothing_was_copied}")
     expect outcome.exit_code == 1 and outcome.stdout == "" and Exec.calls == []
-    expect run_command("docket --brief --as-of {date(today)}") == outcome and Exec.calls == []
+    expect run_command("docket --brief --as-of {date(as_of)}") == outcome and Exec.calls == []
 
     // It's just that line that was wrong.
     lines.remove(number - 1)
     write_file("docket", lines.join(ending))
-    expect run_command("docket --as-of {date(today)}").exit_code == 0
+    expect run_command("docket --as-of {date(as_of)}").exit_code == 0
   })
 }
