@@ -1,7 +1,7 @@
 // What the lawyer should look at before relying on the deadline.
-import ./calendar { iso }
+import ./calendar { Day, iso }
 import ./continuances { is_first_around }
-import ./docket { Docket, Trial }
+import ./docket { Docket }
 import ./entries { Entry, Event, Subject }
 import ./statute { Exclusion, advisement_days, excludes, has_appeared_by, is_unfinished }
 import ./trial_clock { TrialClock }
@@ -24,22 +24,26 @@ pub fn list(clock: TrialClock) -> List<Text> {
 
   // A trial date that has passed comes last.
   claim if clock.trial is some(trial) and trial.day < clock.docket.as_of {
-    result.last() == has_passed(trial)
+    result.last() == has_passed(trial.line)
   }
 
+  // This is the report's order. Each group is in order of line, even if it mixes several kinds.
   var found = lines_to_come(clock)
   found += long_periods(clock)
   found += early_lines(clock.docket)
   found += inner_continuances(clock.docket.entries)
-  found += notes_on_count(clock)
-  if clock.trial is some(trial) and trial.day < clock.docket.as_of { found.push(has_passed(trial)) }
+  found += open_periods(clock)
+  found += long_advisements_and_late_periods(clock)
+  found += missing_findings_and_ignored_text(clock.docket.entries)
+  found += weekend_deadline(clock)
+  found += passed_trial(clock)
   found
 }
 
 spec fn names_each_open_matter(warnings: [Text], clock: TrialClock) -> Bool {
   every entry in clock.docket.entries {
     if is_unfinished(clock.docket, entry) and entry.event is :began(subject) {
-      any warning in warnings { warning.starts_with(still_open(entry.line, subject)) }
+      any last: Day { warnings.has(still_open(entry.line, subject, last)) }
     }
   }
 }
@@ -76,6 +80,9 @@ spec fn names_each_inner_continuance(warnings: [Text], listed: [Entry]) -> Bool 
   }
 }
 
+// Each group below is followed by the functions that word it, which all return a whole warning.
+fn on_line(line: Int, message: Str) -> Text { "Line {line}: {message}" }
+
 fn lines_to_come(clock: TrialClock) -> List<Text> {
   claim names_each_line_to_come(result, clock)
 
@@ -83,23 +90,19 @@ fn lines_to_come(clock: TrialClock) -> List<Text> {
 }
 
 fn still_to_come(entry: Entry) -> Text {
-  "Line {entry.line}: {iso(entry.day)} is still to come, so the deadline is provisional."
-}
-
-fn has_passed(trial: Trial) -> Text {
-  "Line {trial.line}: this trial date has passed. If trial didn't begin then, enter the new date."
+  on_line(entry.line, "{iso(entry.day)} is still to come, so the deadline is provisional.")
 }
 
 fn long_periods(clock: TrialClock) -> List<Text> {
   claim names_each_long_period(result, clock)
 
-  clock.exclusions.filter_map(exclusion => length_warning(exclusion))
+  clock.exclusions.filter_map(exclusion => too_long(exclusion))
 }
 
-fn length_warning(exclusion: Exclusion) -> Text? {
+fn too_long(exclusion: Exclusion) -> Text? {
   days = exclusion.period.last - exclusion.period.first + 1
   if days <= longest_likely_days { return none }
-  "Line {exclusion.entry.line}: this period is {days.with_commas()} days long. Check its dates."
+  on_line(exclusion.entry.line, "this period is {days.with_commas()} days long. Check its dates.")
 }
 
 // Such a line may have a mistyped year, or show that an earlier appearance was left out.
@@ -112,7 +115,10 @@ fn early_lines(docket: Docket) -> List<Text> {
 }
 
 fn before_appearance(entry: Entry) -> Text {
-  "Line {entry.line}: {iso(entry.day)} is before your client's first appearance. Check its year, or enter the earlier appearance."
+  on_line(
+    entry.line,
+    "{iso(entry.day)} is before your client's first appearance. Check its year, or enter the earlier appearance.",
+  )
 }
 
 fn inner_continuances(listed: [Entry]) -> List<Text> {
@@ -134,81 +140,88 @@ fn inner_continuances(listed: [Entry]) -> List<Text> {
 }
 
 fn still_stands(inner: Int, outer: Int) -> Text {
-  "Line {inner}: this continuance lies within that of line {outer}, which still stands. To shorten, undo or dispute that one, edit line {outer}."
+  on_line(
+    inner,
+    "this continuance lies within that of line {outer}, which still stands. To shorten, undo or dispute that one, edit line {outer}.",
+  )
 }
 
-// Open periods come first, since they make a deadline provisional.
-fn notes_on_count(clock: TrialClock) -> List<Text> {
+fn open_periods(clock: TrialClock) -> List<Text> {
   claim names_each_open_matter(result, clock)
 
-  var found = List<Text>()
-  for at, exclusion in clock.exclusions {
-    invariant every one in clock.exclusions[..at] {
-      if one.is_open and one.entry.event is :began(subject) {
-        any warning in found { warning.starts_with(still_open(one.entry.line, subject)) }
-      }
-    }
-
-    if exclusion.is_open and exclusion.entry.event is :began(subject) {
-      found.push(
-        "{still_open(exclusion.entry.line, subject)}. It's excluded through {iso(exclusion.period.last)} for now."
-      )
-    }
-  }
-
-  for exclusion in clock.exclusions {
-    line = exclusion.entry.line
-    if advisement_note(clock, exclusion) is some(note) { found.push("Line {line}: {note}.") }
-    if exclusion.period.first > clock.deadline.day {
-      found.push("Line {line}: this period begins after the deadline, and doesn't move it.")
-    }
-  }
-
-  for entry in clock.docket.entries {
-    if entry.event is :continuance(order) and order.findings is none {
-      found.push("Line {entry.line}: this continuance has no findings, so it excludes nothing.")
-    }
-
-    if remark_note(entry) is some(note) { found.push("Line {entry.line}: {note}.") }
-  }
-
-  if calendar.is_weekend(clock.deadline.day) {
-    found.push("The deadline is on a weekend, and hasn't been moved. See Fed. R. Crim. P. 45(a).")
-  }
-
-  found
+  clock.exclusions.filter_map(one => {
+    :began(subject) = one.entry.event else return none
+    if one.is_open { still_open(one.entry.line, subject, one.period.last) } else { none }
+  })
 }
 
-fn still_open(line: Int, subject: Subject) -> Text {
+fn still_open(line: Int, subject: Subject, last: Day) -> Text {
   state = match subject.kind {
     :motion | :competency => "is undecided"
     :codefendant => "hasn't ended"
   }
 
-  "Line {line}: {subject.label()} {state}, so its period is still open"
+  on_line(
+    line,
+    "{subject.label()} {state}, so its period is still open. It's excluded through {iso(last)} for now.",
+  )
 }
 
-fn advisement_note(clock: TrialClock, exclusion: Exclusion) -> Text? {
-  :began(subject) = exclusion.entry.event else return none
-  if subject.kind is not :motion { return none }
-  (first, last) = (exclusion.period.first, exclusion.period.last)
-
-  // Leaving this line out can only make the deadline later, which is the costly mistake.
-  if clock.docket.day_of(:submitted(subject)) is none {
-    if last - first <= advisement_days { return none }
-    return "{subject.label()} has no \"motion submitted\" line. If it was under advisement for over {advisement_days} days, too much is excluded"
+fn long_advisements_and_late_periods(clock: TrialClock) -> List<Text> {
+  var found = List<Text>()
+  for exclusion in clock.exclusions {
+    if long_advisement(clock.docket, exclusion) is some(warning) { found.push(warning) }
+    if after_deadline(exclusion, clock.deadline.day) is some(warning) { found.push(warning) }
   }
 
-  pending_through = clock.docket.day_of(:ended(subject)) else clock.docket.as_of
+  found
+}
+
+fn long_advisement(docket: Docket, exclusion: Exclusion) -> Text? {
+  :began(subject) = exclusion.entry.event else return none
+  if subject.kind is not :motion { return none }
+  (line, first, last) = (exclusion.entry.line, exclusion.period.first, exclusion.period.last)
+
+  // Leaving this line out can only make the deadline later, which is the costly mistake.
+  if docket.day_of(:submitted(subject)) is none {
+    if last - first <= advisement_days { return none }
+    return on_line(
+      line,
+      "{subject.label()} has no \"motion submitted\" line. If it was under advisement for over {advisement_days} days, too much is excluded.",
+    )
+  }
+
+  pending_through = docket.day_of(:ended(subject)) else docket.as_of
   if pending_through == last { return none }
-  "{subject.label()} excludes nothing after {iso(last)}, its {advisement_days}th day under advisement"
+  on_line(
+    line,
+    "{subject.label()} excludes nothing after {iso(last)}, its {advisement_days}th day under advisement.",
+  )
+}
+
+fn after_deadline(exclusion: Exclusion, deadline: Day) -> Text? {
+  if exclusion.period.first <= deadline { return none }
+  on_line(exclusion.entry.line, "this period begins after the deadline, and doesn't move it.")
+}
+
+fn missing_findings_and_ignored_text(listed: [Entry]) -> List<Text> {
+  listed.filter_map(entry => missing_findings(entry) else ignored_text(entry))
+}
+
+fn missing_findings(entry: Entry) -> Text? {
+  :continuance(order) = entry.event else return none
+  if order.findings is not none { return none }
+  on_line(entry.line, "this continuance has no findings, so it excludes nothing.")
 }
 
 // The text may name a codefendant or a superseding indictment, and the line moves the clock anyway.
-fn remark_note(entry: Entry) -> Text? {
+fn ignored_text(entry: Entry) -> Text? {
   if entry.remark.is_blank() { return none }
   meaning = try unnamed_event(entry.event)
-  "\"{entry.remark}\" is ignored, and this line is taken as your client's {meaning}"
+  on_line(
+    entry.line,
+    "\"{entry.remark}\" is ignored, and this line is taken as your client's {meaning}.",
+  )
 }
 
 // Returns none for an event that's expected to have text after its colon.
@@ -217,4 +230,18 @@ table unnamed_event(event: Event) -> Str? {
   :appearance  => "first appearance"
   :arraignment => "arraignment"
   :began(_) or :submitted(_) or :ended(_) or :continuance(_) or :trial_set(_) => none
+}
+
+fn weekend_deadline(clock: TrialClock) -> List<Text> {
+  if not calendar.is_weekend(clock.deadline.day) { return [] }
+  ["The deadline is on a weekend, and hasn't been moved. See Fed. R. Crim. P. 45(a)."]
+}
+
+fn passed_trial(clock: TrialClock) -> List<Text> {
+  trial = clock.trial else return []
+  if trial.day < clock.docket.as_of { [has_passed(trial.line)] } else { [] }
+}
+
+fn has_passed(line: Int) -> Text {
+  on_line(line, "this trial date has passed. If trial didn't begin then, enter the new date.")
 }
