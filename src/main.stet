@@ -9,24 +9,22 @@ import system
 import time { Date }
 import user
 import zone
+import ./brief
 import ./calendar { Day }
+import ./clipboard
 import ./docket { Docket }
 import ./entries
 import ./ledger
 import ./report
 import ./statute
 import ./trial_clock { TrialClock }
+import ./wording { shown_name }
 
 // Nothing reaches the clipboard but the deadline that was asked for, marked if it's provisional.
 claim before user.any_copy(text) {
   any count returned clock {
     was_asked_for(clock) and any cli.read<Options>(_, _, _, _, _) returned options {
-      text
-        == if options.brief {
-          report.for_calendar(clock.deadline)
-        } else {
-          report.for_filing(clock.deadline)
-        }
+      text == clipboard.text(clock.deadline, options.brief)
     }
   }
 }
@@ -94,7 +92,7 @@ table Exit     | code: u8 | is_before_copy: Bool {
 type Failure { exit: Exit, message: Text }
 
 fn Failure.naming(self, docket: cli.File) -> Failure {
-  Failure { ..self, message: "{report.shown_name(docket.text())}: {@message}" }
+  Failure { ..self, message: "{shown_name(docket.text())}: {@message}" }
 }
 
 fn not_utf8(docket: [u8]) -> Failure {
@@ -144,13 +142,13 @@ fn show(clock: TrialClock, options: Options, copy_failed: Bool) {
   // The brief line is all that's printed, and it's never paged.
   claim if options.brief { user.any_pager never called }
   claim if options.brief and succeeds {
-    io.printed() == report.brief(clock, options.docket.text()).bytes
+    io.printed() == brief.line(clock, options.docket.text()).bytes
   }
 
-  claim if not options.brief { report.brief never called }
+  claim if not options.brief { brief.line never called }
 
   if options.brief {
-    io.write_stdout(report.brief(clock, options.docket.text())) catch e { fail not_printed(e) }
+    io.write_stdout(brief.line(clock, options.docket.text())) catch e { fail not_printed(e) }
   } else if Terminal.is_terminal(:output) {
     // any_pager can print to a pipe too, but it ends the program on the spot if the pipe is closed.
     user.any_pager(add => report.write(clock, copy_failed, add)) catch e {
@@ -174,12 +172,7 @@ fn incomplete(exit: Exit, reason: Str) -> Failure {
 data CopyOutcome { has_failed: Bool, message: Text }
 
 fn copy_deadline(clock: TrialClock, is_brief: Bool) -> CopyOutcome {
-  text = if is_brief {
-    report.for_calendar(clock.deadline)
-  } else {
-    report.for_filing(clock.deadline)
-  }
-
+  text = clipboard.text(clock.deadline, is_brief)
   has_failed = not user.any_copy(text)
   message = if has_failed {
     "couldn't reach the clipboard, so the deadline was NOT copied: {text}"
@@ -208,7 +201,7 @@ fn run(options: Options) {
       and io.read returned _
       and find_today never failed
       and show never called {
-    failure.message.starts_with("{report.shown_name(options.docket.text())}: ")
+    failure.message.starts_with("{shown_name(options.docket.text())}: ")
   }
 
   // However the report ends, the user is told how the copy went.

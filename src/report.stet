@@ -1,5 +1,4 @@
-// The text that the lawyer reads: the deadline first, and then how it was reached.
-import printf
+// The full report: the deadline first, and then how it was reached.
 import ./calendar { iso }
 import ./disputes { Objection }
 import ./ledger { Row }
@@ -7,6 +6,7 @@ import ./periods { Period }
 import ./statute { Exclusion }
 import ./trial_clock { Deadline, TrialClock }
 import ./warnings
+import ./wording { days, progress, provisional_mark, timeliness }
 
 // The ledger is passed on in pieces, so that a pager can show the top of a long one at once.
 pub fn write<E>(clock: TrialClock, copy_failed: Bool, add: fn([u8]) fails E) {
@@ -71,57 +71,6 @@ spec fn deadline_mark(deadline: Deadline) -> Str {
   if deadline.is_provisional { "  <- PROVISIONAL deadline\n" } else { "  <- deadline\n" }
 }
 
-// One line in place of the report. It begins with the deadline, so that a list of them sorts by
-// date.
-pub fn brief(clock: TrialClock, docket_name: Str) -> Text {
-  // It has the report's deadline, count and verdict, and is marked if they're provisional.
-  claim result.starts_with("{iso(clock.deadline.day)}  ")
-  claim result.contains(": {progress(clock)}")
-  claim if clock.counted_to_trial is some(counted) {
-    result.contains("; trial {timeliness(counted, clock.limit)}")
-  }
-
-  claim if clock.deadline.is_provisional { result.ends_with(" (provisional).\n") }
-
-  var line = "{iso(clock.deadline.day)}  {shown_name(docket_name)}: {progress(clock)}"
-  if clock.counted_to_trial is some(counted) {
-    line += "; trial {timeliness(counted, clock.limit)}"
-  }
-
-  to_read = warnings.list(clock).size
-  if to_read > 0 { line += "; {to_read.with_noun("warning")}" }
-  "{line}{full_stop(clock)}\n"
-}
-
-// A docket's name, for its brief line or its refusal. Neither can be broken in two by it.
-pub fn shown_name(docket_name: Str) -> Text { printf.replace_control_chars(docket_name) }
-
-// What goes on the clipboard. The mark goes with the date, since a filing has none of the report.
-pub fn for_filing(deadline: Deadline) -> Text {
-  claim result.starts_with(calendar.in_words(deadline.day))
-  claim if deadline.is_provisional {
-    result.ends_with(" (provisional)")
-  } else {
-    result == calendar.in_words(deadline.day)
-  }
-
-  date = calendar.in_words(deadline.day)
-  if deadline.is_provisional { "{date} (provisional)" } else { date }
-}
-
-// What goes on the clipboard with the brief line. A calendar has none of the report either.
-pub fn for_calendar(deadline: Deadline) -> Text {
-  claim result.starts_with(iso(deadline.day))
-  claim if deadline.is_provisional {
-    result.ends_with(" (provisional)")
-  } else {
-    result == iso(deadline.day)
-  }
-
-  date = iso(deadline.day)
-  if deadline.is_provisional { "{date} (provisional)" } else { date }
-}
-
 fn summary(clock: TrialClock, copy_failed: Bool) -> Text {
   claim is_opening(result, clock.deadline, copy_failed)
   claim has_count_and_verdict(result, clock)
@@ -151,8 +100,6 @@ fn headline(deadline: Deadline) -> Text {
   }
 }
 
-fn days(count: Int) -> Text { count.with_noun("day", "days") }
-
 fn overview(clock: TrialClock, copy_failed: Bool) -> Text {
   claim is_opening(result, clock.deadline, copy_failed)
   claim has_count_and_verdict(result, clock)
@@ -167,16 +114,6 @@ fn overview(clock: TrialClock, copy_failed: Bool) -> Text {
     """
 }
 
-fn progress(clock: TrialClock) -> Text {
-  as_of = clock.docket.as_of
-  if as_of > clock.deadline.day {
-    return "the limit was reached {days(as_of - clock.deadline.day)} ago"
-  }
-
-  counted = clock.rows.count(row => row.day <= as_of and not row.is_excluded)
-  "{days(counted)} counted, {(clock.limit - counted).with_commas()} left"
-}
-
 fn trial_line(clock: TrialClock) -> Text {
   claim if clock.trial is not none and clock.deadline.is_provisional {
     result.ends_with(" (provisional).\n")
@@ -184,7 +121,7 @@ fn trial_line(clock: TrialClock) -> Text {
 
   (some(trial), some(counted)) = (clock.trial, clock.counted_to_trial) else return ""
   verdict = timeliness(counted, clock.limit)
-  "Trial is set for {iso(trial.day)}, with {days(counted)} counted: {verdict}{full_stop(clock)}\n"
+  "Trial is set for {iso(trial.day)}, with {days(counted)} counted: {verdict}{provisional_mark(clock.deadline)}.\n"
 }
 
 fn recount_line(clock: TrialClock, objection: Objection) -> Text {
@@ -197,22 +134,7 @@ fn recount_line(clock: TrialClock, objection: Objection) -> Text {
 
   recount = disputes.recount(clock, objection)
   trial = recount.counted_to_trial.map(counted => ", trial {timeliness(counted, clock.limit)}")
-  "{name}: deadline {iso(recount.deadline)}{trial else ""}{full_stop(clock)}"
-}
-
-// A trial after the deadline is still in time if no day has counted since.
-fn timeliness(counted: Int, limit: Int) -> Text {
-  claim result.starts_with(if counted > limit { "LATE by " } else { "in time, " })
-
-  if counted > limit {
-    "LATE by {(counted - limit).with_commas()}"
-  } else {
-    "in time, {(limit - counted).with_commas()} to spare"
-  }
-}
-
-fn full_stop(clock: TrialClock) -> Str {
-  if clock.deadline.is_provisional { " (provisional)." } else { "." }
+  "{name}: deadline {iso(recount.deadline)}{trial else ""}{provisional_mark(clock.deadline)}."
 }
 
 fn section(title: Str, lines: [Text]) -> Text {

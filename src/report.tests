@@ -1,5 +1,6 @@
 // Generated dockets go from text to report, and are compared with the slow count in cases.tests.
 import ./cases { Case, Offset, SmallLimit, date }
+import ./clipboard
 import ./docket { Docket }
 import ./entries
 import ./samples
@@ -46,7 +47,8 @@ test "the report agrees with a slow count" (
 
   open = case.items.count(item => item.is_open())
   expect top.count("still open") == open
-  expect for_filing(clock.deadline) == if open > 0 { "{written} (provisional)" } else { written }
+  expect clipboard.text(clock.deadline, is_brief: false)
+    == if open > 0 { "{written} (provisional)" } else { written }
   expect report.count("PROVISIONAL deadline") == if open > 0 { 2 } else { 0 }
   expect report.lower_ascii().contains("final") == (open == 0)
 
