@@ -1,4 +1,4 @@
-// What goes on the clipboard.
+// What goes on the clipboard, and what the user is told of it afterward.
 import ./calendar { in_words, iso }
 import ./trial_clock { Deadline }
 import ./wording { provisional_mark }
@@ -15,4 +15,16 @@ pub fn text(deadline: Deadline, is_brief: Bool) -> Text {
 
   date = if is_brief { iso(deadline.day) } else { in_words(deadline.day) }
   "{date}{provisional_mark(deadline)}"
+}
+
+// How the copy went, with the text that was to be copied.
+pub type Outcome = not_tried | copied(Text) | failed(Text)
+
+// Unless the copy worked, the clipboard may still hold another client's date.
+pub fn Outcome.message(self) -> Text {
+  match self {
+    :not_tried => "nothing was copied, so the clipboard is as it was"
+    :copied(date) => "copied to the clipboard: {date}"
+    :failed(date) => "couldn't reach the clipboard, so the deadline was NOT copied: {date}"
+  }
 }

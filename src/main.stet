@@ -82,11 +82,13 @@ Options is cli.Cli {
   docket as "DOCKET", as_of as "--as-of DATE", limit as "--limit DAYS"
 }
 
-table Exit     | code: u8 | is_before_copy: Bool {
-  bad_docket   | 1        | true
-  cannot_start | 2        | true
-  output_lost  | 3        | false
-  reader_left  | 141      | false  // as a shell expects after `| head`
+table Exit        | code: u8 {
+  bad_docket      | 1
+  not_utf8        | 2
+  unreadable_file | 2
+  bad_time_zone   | 2
+  output_lost     | 3
+  reader_left     | 141  // as a shell expects after `| head`
 }
 
 type Failure { exit: Exit, message: Text }
@@ -95,20 +97,23 @@ fn Failure.naming(self, docket: cli.File) -> Failure {
   Failure { ..self, message: "{shown_name(docket.text())}: {@message}" }
 }
 
+// Tells the user what went wrong, unless the reader just left, and returns the exit code.
+fn Failure.explain(self) -> u8 {
+  if @exit is :reader_left { return @exit.code }
+  io.report(@exit.code, system.unquoted_line("speedy-trial: {@message}"))
+}
+
 fn not_utf8(docket: [u8]) -> Failure {
   at = docket.split('\n').list().find_where(line => line.utf8() is none)
     else panic("valid lines make a valid file")
-  Failure {
-    exit: :cannot_start,
-    message: "line {at + 1}: this isn't UTF-8. Save the docket as UTF-8",
-  }
+  Failure { exit: :not_utf8, message: "line {at + 1}: this isn't UTF-8. Save the docket as UTF-8" }
 }
 
 fn find_today(has_as_of: Bool) -> Day {
   here = zone.local(system.time_zone()) catch e {
     // UTC may be a day off. That can't move a count whose as-of day was given.
     if has_as_of { return time.date(Clock.now()).day_number() }
-    fail Failure { exit: :cannot_start, message: "{e}. Give today's date with --as-of" }
+    fail Failure { exit: :bad_time_zone, message: "{e}. Give today's date with --as-of" }
   }
 
   here.to_local(Clock.now()).date.day_number()
@@ -132,6 +137,22 @@ fn count(text: Str, as_of: Day, limit: ledger.Limit, today: Day) -> TrialClock {
 
     fail Failure { exit: :bad_docket, message }
   }
+}
+
+fn read_and_count(options: Options) -> TrialClock {
+  // Unless the file or the time zone is at fault, a docket that gets no count is named.
+  claim if fails Failure(failure) and io.read returned _ and find_today never failed {
+    failure.message.starts_with("{shown_name(options.docket.text())}: ")
+  }
+
+  bytes = io.read(options.docket.path()) catch e {
+    fail Failure { exit: :unreadable_file, message: "{e}" }
+  }
+
+  text = bytes.utf8() else fail not_utf8(bytes).naming(options.docket)
+  today = find_today(has_as_of: options.as_of is not none)
+  as_of = options.as_of?.day_number() else today
+  count(text, as_of, options.limit, today) catch refusal { fail refusal.naming(options.docket) }
 }
 
 fn show(clock: TrialClock, options: Options, copy_failed: Bool) {
@@ -169,24 +190,21 @@ fn incomplete(exit: Exit, reason: Str) -> Failure {
   Failure { exit, message: "the report is incomplete: {reason}" }
 }
 
-data CopyOutcome { has_failed: Bool, message: Text }
-
-fn copy_deadline(clock: TrialClock, is_brief: Bool) -> CopyOutcome {
-  text = clipboard.text(clock.deadline, is_brief)
-  has_failed = not user.any_copy(text)
-  message = if has_failed {
-    "couldn't reach the clipboard, so the deadline was NOT copied: {text}"
-  } else {
-    "copied to the clipboard: {text}"
-  }
-
-  CopyOutcome { has_failed, message }
+fn copy_deadline(clock: TrialClock, options: Options) -> clipboard.Outcome {
+  if options.no_copy { return :not_tried }
+  text = clipboard.text(clock.deadline, options.brief)
+  if user.any_copy(text) { :copied(text) } else { :failed(text) }
 }
 
-fn run(options: Options) {
+fn say_how_the_copy_went(outcome: clipboard.Outcome, options: Options) {
+  if not options.no_copy { io.print_error("speedy-trial: {outcome.message()}") }
+}
+
+// Returns the exit code.
+fn run(options: Options) -> u8 {
   claim if options.no_copy { user.any_copy never called }
-  claim if succeeds and not options.no_copy { user.any_copy called }
-  claim if succeeds {
+  claim if result == 0 and not options.no_copy { user.any_copy called }
+  claim if result == 0 {
     if options.brief {
       io.write_stdout returned _
     } else {
@@ -196,63 +214,40 @@ fn run(options: Options) {
 
   claim count.calls.size <= 1
 
-  // Unless the file or the time zone is at fault, a docket that isn't shown is named.
-  claim if fails Failure(failure)
-      and io.read returned _
-      and find_today never failed
-      and show never called {
-    failure.message.starts_with("{shown_name(options.docket.text())}: ")
-  }
-
   // However the report ends, the user is told how the copy went.
   claim after copy_deadline(_, _) returned outcome {
-    any io.print_error(said) returned _ { said.ends_with(outcome.message) }
+    options.no_copy or any io.print_error(said) returned _ { said.ends_with(outcome.message()) }
   }
 
-  bytes = io.read(options.docket.path()) catch e {
-    fail Failure { exit: :cannot_start, message: "{e}" }
+  clock = read_and_count(options) catch failure {
+    code = failure.explain()
+    say_how_the_copy_went(:not_tried, options)
+    return code
   }
-
-  text = bytes.utf8() else fail not_utf8(bytes).naming(options.docket)
-  today = find_today(has_as_of: options.as_of is not none)
-  as_of = options.as_of?.day_number() else today
-  clock = count(text, as_of, options.limit, today) catch refusal {
-    fail refusal.naming(options.docket)
-  }
-
-  if options.no_copy { return show(clock, options, copy_failed: false) }
 
   // The copy comes first, so that it can be pasted while the pager is open. The message on it
-  // comes last, so that the pager doesn't scroll it away.
-  outcome = copy_deadline(clock, options.brief)
-  closing = "speedy-trial: {outcome.message}"
-  show(clock, options, outcome.has_failed) catch failure {
-    io.print_error(closing)
-    fail failure
-  }
-
-  io.print_error(closing)
+  // comes after the report, so that the pager doesn't scroll it away.
+  outcome = copy_deadline(clock, options)
+  var not_shown: Failure? = none
+  show(clock, options, copy_failed: outcome is :failed(_)) catch failure { not_shown = failure }
+  say_how_the_copy_went(outcome, options)
+  if not_shown is some(failure) { failure.explain() } else { 0 }
 }
 
-const nothing_copied = "speedy-trial: nothing was copied, so the clipboard is as it was"
+spec fn says_nothing_was_copied(said: Str) -> Bool {
+  said == "speedy-trial: nothing was copied, so the clipboard is as it was"
+}
 
 fn main() -> u8 {
   // A run that should have copied a deadline, and didn't try, ends by saying so.
   claim not (any cli.read<Options>(_, _, _, _, _) returned options { not options.no_copy })
     or user.any_copy called
-    or (last io.print_error(said) returned _ and said == nothing_copied)
+    or (last io.print_error(said) returned _ and says_nothing_was_copied(said))
 
   // A run that says so has left the clipboard alone.
   claim user.any_copy never called
-    or not any io.print_error(said) returned _ { said == nothing_copied }
+    or not any io.print_error(said) returned _ { says_nothing_was_copied(said) }
 
   options = cli.read<Options>("speedy-trial") catch e { return cli.report(e) }
-  run(options) catch failure {
-    if failure.exit is :reader_left { return failure.exit.code }
-    code = io.report(failure.exit.code, system.unquoted_line("speedy-trial: {failure.message}"))
-    if failure.exit.is_before_copy and not options.no_copy { io.print_error(nothing_copied) }
-    return code
-  }
-
-  0
+  run(options)
 }
