@@ -9,16 +9,14 @@ pub fn line(clock: TrialClock, docket_name: Str) -> Text {
   // It has the report's deadline, count and verdict, and is marked if they're provisional.
   claim result.starts_with("{iso(clock.deadline.day)}  ")
   claim result.contains(": {progress(clock)}")
-  claim if clock.counted_to_trial is some(counted) {
-    result.contains("; trial {timeliness(counted, clock.limit)}")
+  claim if clock.trial is some(trial) {
+    result.contains("; trial {timeliness(trial.counted, clock.limit)}")
   }
 
   claim if clock.deadline.is_provisional { result.ends_with(" (provisional).\n") }
 
   var text = "{iso(clock.deadline.day)}  {shown_name(docket_name)}: {progress(clock)}"
-  if clock.counted_to_trial is some(counted) {
-    text += "; trial {timeliness(counted, clock.limit)}"
-  }
+  if clock.trial is some(trial) { text += "; trial {timeliness(trial.counted, clock.limit)}" }
 
   to_read = warnings.list(clock).size
   if to_read > 0 { text += "; {to_read.with_noun("warning")}" }

@@ -60,8 +60,8 @@ pub fn recount(clock: TrialClock, objection: Objection) -> Recount {
 
   // Winning an objection never gives the government more time.
   claim result.deadline <= clock.deadline.day
-  claim if clock.counted_to_trial is some(before) and result.counted_to_trial is some(after) {
-    after >= before
+  claim if clock.trial is some(before) and result.counted_to_trial is some(after) {
+    after >= before.counted
   }
 
   excluded = remaining(clock, objection)
@@ -72,7 +72,8 @@ pub fn recount(clock: TrialClock, objection: Objection) -> Recount {
   }
 
   proof remaining_gives_the_count(clock, objection, excluded, count.deadline)
-  Recount { deadline: count.deadline, counted_to_trial: count.counted_to_trial }
+  counted_to_trial = clock.trial.map(trial => count.counted_through(trial.day))
+  Recount { deadline: count.deadline, counted_to_trial }
 }
 
 // The periods are merged afresh, since a day stays excluded if any other period covers it.

@@ -45,6 +45,6 @@ test "a period after the deadline can be what keeps a trial in time" {
     "2026-05-19 trial set for 2026-05-28",
   ])
 
-  expect clock.counted_to_trial == 70
+  expect clock.trial?.counted == 70
   expect recount(clock, :line(3)) == Recount { deadline: clock.deadline.day, counted_to_trial: 80 }
 }

@@ -27,8 +27,17 @@ pub spec fn accounts_for_each_day(rows: [Row], start: Int, excluded: [Period]) -
   }
 }
 
-// `counted_to_trial` is none if there's no trial date.
-pub data Ledger { rows: List<Row>, deadline: Day, counted_to_trial: Int? }
+// The ledger ends on the deadline, unless there's a trial and it's later.
+pub spec fn last_row_day(deadline: Int, trial: Day?) -> Int {
+  if trial is some(day) and day > deadline { day } else { deadline }
+}
+
+pub data Ledger { start: Day, rows: List<Row>, deadline: Day }
+
+// How many days have counted by the end of this one, which can't be after the last row.
+pub fn Ledger.counted_through(self, day: Day) -> Int {
+  if day <= @start { 0 } else { @rows[day - @start - 1].counted }
+}
 
 // The deadline is the day on which the last of `limit` days is counted.
 pub spec fn is_deadline(day: Int, start: Int, limit: Int, excluded: [Period]) -> Bool {
@@ -41,22 +50,18 @@ pub fn count(start: Day, limit: Limit, excluded: [Period], trial: Day? = none) -
   claim fails == (countable_days(excluded, start, calendar.last_day) < limit)
   claim if succeeds {
     accounts_for_each_day(result.rows, start, excluded)
-      and result.rows.size == max(result.deadline, trial else start) - start
+      and result.rows.size == last_row_day(result.deadline, trial) - start
       and result.rows.count(row => row.day <= result.deadline and not row.is_excluded) == limit
       and is_deadline(result.deadline, start, limit, excluded)
   }
 
-  claim if succeeds {
-    match trial {
-      some(day) =>
-        result.counted_to_trial is some(days) and days == countable_days(excluded, start, day)
-      none => result.counted_to_trial is none
-    }
+  claim if succeeds and trial is some(day) {
+    result.counted_through(day) == countable_days(excluded, start, day)
   }
 
   var rows = List<Row>(), day = start, counted = 0, deadline = start
   var next = 0  // The first period that isn't over by `day`.
-  while counted < limit or day < (trial else start) {
+  while counted < limit or (trial is some(trial_day) and day < trial_day) {
     invariant day == start + rows.size and accounts_for_each_day(rows, start, excluded)
     invariant counted == countable_days(excluded, start, day)
     invariant 0 <= next <= excluded.size and every at in 0..next { excluded[at].last < day }
@@ -64,7 +69,7 @@ pub fn count(start: Day, limit: Limit, excluded: [Period], trial: Day? = none) -
       deadline == day
     } else {
       is_deadline(deadline, start, limit, excluded)
-        and deadline <= day <= max(deadline, trial else start)
+        and deadline <= day <= last_row_day(deadline, trial)
     }
 
     if day == calendar.last_day { fail BeyondCalendar {} }
@@ -76,7 +81,5 @@ pub fn count(start: Day, limit: Limit, excluded: [Period], trial: Day? = none) -
     rows.push(Row { day, is_excluded, counted })
   }
 
-  counted_to_trial =
-    trial.map(last => if last <= start { 0 } else { rows[last - start - 1].counted })
-  Ledger { rows, deadline, counted_to_trial }
+  Ledger { start, rows, deadline }
 }

@@ -37,10 +37,12 @@ test "the count runs on through a later trial, and the deadline stays" {
 }
 
 test "no days are counted to a trial that's on or before the start" {
-  expect count(100, 3, [], each(99, 100)).counted_to_trial == 0
-  expect count(100, 3, [], 101).counted_to_trial == 1
+  trial = each(99, 100)
+  expect count(100, 3, [], trial).counted_through(trial) == 0
+  expect count(100, 3, [], 101).counted_through(101) == 1
 }
 
 test "a trial can be on the calendar's last day" {
-  expect count(calendar.last_day - 5, 2, [], calendar.last_day).counted_to_trial == 5
+  trial = calendar.last_day
+  expect count(trial - 5, 2, [], trial).counted_through(trial) == 5
 }

@@ -54,8 +54,8 @@ spec fn is_opening(text: Str, deadline: Deadline, copy_failed: Bool) -> Bool {
 
 spec fn has_count_and_verdict(text: Str, clock: TrialClock) -> Bool {
   text.contains(": {progress(clock)}.\n")
-    and if clock.counted_to_trial is some(counted) {
-      text.contains(" counted: {timeliness(counted, clock.limit)}")
+    and if clock.trial is some(trial) {
+      text.contains(" counted: {timeliness(trial.counted, clock.limit)}")
     }
 }
 
@@ -119,9 +119,9 @@ fn trial_line(clock: TrialClock) -> Text {
     result.ends_with(" (provisional).\n")
   }
 
-  (some(trial), some(counted)) = (clock.trial, clock.counted_to_trial) else return ""
-  verdict = timeliness(counted, clock.limit)
-  "Trial is set for {iso(trial.day)}, with {days(counted)} counted: {verdict}{provisional_mark(clock.deadline)}.\n"
+  trial = clock.trial else return ""
+  verdict = timeliness(trial.counted, clock.limit)
+  "Trial is set for {iso(trial.day)}, with {days(trial.counted)} counted: {verdict}{provisional_mark(clock.deadline)}.\n"
 }
 
 fn recount_line(clock: TrialClock, objection: Objection) -> Text {

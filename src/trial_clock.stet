@@ -2,13 +2,16 @@
 part proofs/trial_clock
 
 import ./calendar { Day }
-import ./docket { Docket, Trial }
+import ./docket { Docket }
 import ./entries { Event }
-import ./ledger { Ledger, Limit, Row }
+import ./ledger { Limit, Row }
 import ./periods { Period, covers }
 import ./statute { Exclusion, excludes, is_unfinished }
 
 pub data Deadline { day: Day, is_provisional: Bool }
+
+// The docket's trial, with the number of days that are counted through its day.
+pub data CountedTrial { line: Int, day: Day, counted: Int }
 
 pub type TrialClock {
   pub readonly docket: Docket,
@@ -19,8 +22,7 @@ pub type TrialClock {
   pub readonly merged: List<Period>,
   pub readonly rows: List<Row>,
   pub readonly deadline: Deadline,
-  pub readonly trial: Trial?,
-  pub readonly counted_to_trial: Int?,
+  pub readonly trial: CountedTrial?,
 }
   claim statute.is_start(@docket, @start)
 
@@ -48,7 +50,7 @@ pub type TrialClock {
   // Each day after the start, through the deadline or a later trial, is counted or excluded, and
   // never both.
   claim @start < @deadline.day
-    and @rows.size == max(@deadline.day, @trial?.day else @start) - @start
+    and @rows.size == ledger.last_row_day(@deadline.day, @trial?.day) - @start
     and ledger.accounts_for_each_day(@rows, @start, @merged)
 
   // The counted days through the deadline total the limit, and the deadline is the last of them.
@@ -57,11 +59,8 @@ pub type TrialClock {
   claim days_run(@docket, @start, @deadline.day) == @limit
 
   // The count to the trial is of the days through the governing trial date that nothing excludes.
-  claim @trial == @docket.trial()
-  claim match @trial {
-    some(trial) => @counted_to_trial is some(days) and days == days_run(@docket, @start, trial.day)
-    none => @counted_to_trial is none
-  }
+  claim @trial?.line == @docket.trial()?.line and @trial?.day == @docket.trial()?.day
+  claim if @trial is some(trial) { trial.counted == days_run(@docket, @start, trial.day) }
 
   // The deadline is provisional just when something on the docket began and hasn't ended, or is
   // still to come.
@@ -106,13 +105,17 @@ pub fn TrialClock.new(take docket: Docket, limit: Limit, today: Day) -> TrialClo
 
   merged = periods.merge(exclusions.map(exclusion => exclusion.period))
   proof merging_keeps_the_count(docket, merged, start, calendar.last_day)
-  trial = docket.trial()
-  Ledger { rows, deadline: day, counted_to_trial } =
-    take ledger.count(start, limit, merged, trial?.day)
-  proof merging_keeps_the_count(docket, merged, start, day)
-  proof merging_keeps_the_count(docket, merged, start, trial?.day else start)
+  ordered = docket.trial()
+  count = ledger.count(start, limit, merged, ordered?.day)
+  proof merging_keeps_the_count(docket, merged, start, count.deadline)
+  var trial: CountedTrial? = none
+  if ordered is some(set) {
+    proof merging_keeps_the_count(docket, merged, start, set.day)
+    trial = CountedTrial { line: set.line, day: set.day, counted: count.counted_through(set.day) }
+  }
+
   deadline = Deadline {
-    day,
+    day: count.deadline,
     is_provisional: exclusions.any(exclusion => exclusion.is_open)
       or docket.entries.any(entry => entry.day > today),
   }
@@ -124,15 +127,16 @@ pub fn TrialClock.new(take docket: Docket, limit: Limit, today: Day) -> TrialClo
     start,
     exclusions,
     merged,
-    rows,
+    rows: take count.rows,
     deadline,
     trial,
-    counted_to_trial,
   }
 }
 
 // The day of the ledger's last row.
-pub fn TrialClock.last_day(self) -> Day { max(@deadline.day, @trial?.day else @start) }
+pub fn TrialClock.last_day(self) -> Day {
+  if @trial is some(trial) { max(@deadline.day, trial.day) } else { @deadline.day }
+}
 
 // Apart from continuances without findings and trial orders, each event on `other` is on some line
 // of `docket`.
