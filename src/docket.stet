@@ -64,22 +64,8 @@ pub fn Docket.new(listed: [Entry], as_of: Day) -> Docket {
       }
     }
 
-    if by_event.get(entry.event) is some(earlier)
-        and advice_on_repeat(entry.event) is some(advice) {
-      fail Mistake { line: entry.line, message: "this repeats line {earlier.line}. {advice}" }
-    }
-
-    if entry.event is :trial_set(_) {
-      if trial_order_lines.get(entry.day) is some(earlier) {
-        fail Mistake {
-          line: entry.line,
-          message: "line {earlier} is a trial order of the same date. Keep just the one that governs",
-        }
-      }
-
-      trial_order_lines[entry.day] = entry.line
-    }
-
+    check_repeat(entry, by_event, trial_order_lines)
+    if entry.event is :trial_set(_) { trial_order_lines[entry.day] = entry.line }
     by_event[entry.event] = entry
   }
 
@@ -93,7 +79,8 @@ pub fn Docket.new(listed: [Entry], as_of: Day) -> Docket {
     invariant every done in 0..at { not is_at_fault(listed, done, as_of) }
 
     prove is_at_fault(listed, at, as_of) == (entry.day > as_of or is_out_of_turn(listed, entry))
-    check_date(entry, as_of, by_event)
+    check_has_happened(entry, as_of)
+    check_in_turn(entry, by_event)
   }
 
   Docket { entries: listed, as_of, by_event }
@@ -131,29 +118,47 @@ pub fn Docket.trial(self) -> Trial? {
   Trial { line: latest.line, day }
 }
 
-// Returns none for an event that may be repeated.
-table advice_on_repeat(event: Event) -> Str? {
-  :indictment            => "Keep just the indictment that started the clock"
-  :began(_) or :ended(_) => "Give each one its own name, after a colon"
-  :submitted(_)          => "Keep just the day on which the court had all that it needed"
-  :appearance or :arraignment or :continuance(_) or :trial_set(_) => none
+// The rule on what may repeat. Both maps are of the lines before this one.
+fn check_repeat(entry: Entry, by_event: Map<Event, Entry>, trial_order_lines: Map<Day, Int>) {
+  match entry.event {
+    :appearance | :arraignment | :continuance(_) => {}
+    :trial_set(_) => check_first_of_its_date(entry, trial_order_lines)
+    :indictment => check_first(entry, by_event, "Keep just the indictment that started the clock")
+    :began(_) | :ended(_) =>
+      check_first(entry, by_event, "Give each one its own name, after a colon")
+    :submitted(_) =>
+      check_first(entry, by_event, "Keep just the day on which the court had all that it needed")
+  }
 }
 
-fn check_date(entry: Entry, as_of: Day, by_event: Map<Event, Entry>) {
-  // A ruling that's only expected, or a mistyped year, mustn't close a period that's still open.
+fn check_first(entry: Entry, by_event: Map<Event, Entry>, advice: Str) {
+  if by_event.get(entry.event) is some(earlier) {
+    fail Mistake { line: entry.line, message: "this repeats line {earlier.line}. {advice}" }
+  }
+}
+
+fn check_first_of_its_date(order: Entry, trial_order_lines: Map<Day, Int>) {
+  if trial_order_lines.get(order.day) is some(earlier) {
+    fail Mistake {
+      line: order.line,
+      message: "line {earlier} is a trial order of the same date. Keep just the one that governs",
+    }
+  }
+}
+
+// A ruling that's only expected, or a mistyped year, mustn't close a period that's still open.
+fn check_has_happened(entry: Entry, as_of: Day) {
   if entry.day > as_of {
     fail Mistake {
       line: entry.line,
       message: "{calendar.iso(entry.day)} is still to come on {calendar.iso(as_of)}. To count as of a later day, use --as-of",
     }
   }
-
-  if entry.event is :submitted(subject) | :ended(subject) {
-    check_follows(entry, subject, by_event)
-  }
 }
 
-fn check_follows(entry: Entry, subject: Subject, by_event: Map<Event, Entry>) {
+// A matter begins, is submitted and ends in that order, and it can't skip the first step.
+fn check_in_turn(entry: Entry, by_event: Map<Event, Entry>) {
+  :submitted(subject) | :ended(subject) = entry.event else return
   line = entry.line
   if not by_event.has(:began(subject)) {
     fail Mistake { line, message: "there's no \"{subject.kind.began}\" line for {subject.label()}" }
