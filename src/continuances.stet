@@ -23,72 +23,76 @@ pub spec fn is_first_around(listed: [Entry], inner: Int, outer: Int) -> Bool {
 // For each entry, the position of the first continuance that it lies within, if there is one.
 pub fn first_around_each(listed: [Entry]) -> List<Int?> {
   claim result.size == listed.size
-  claim every inner in 0..listed.size { is_right_for(listed, inner, result[inner]) }
+  claim every inner in 0..listed.size { is_first_around_or_none(listed, inner, result[inner]) }
 
   // Comparing every pair would be slow on a large docket. In this order, a continuance lies within
   // just those before it that have findings and don't end sooner.
-  orders = outermost_first(listed)
+  spans = outermost_first(listed)
   var found = List<Int?>.filled(listed.size, none), ends = Ends.new()
-  for done, order in orders {
+  for done, span in spans {
     // `ends` answers for all the continuances with findings so far, even those that it dropped.
     invariant every day: Int {
       every at: Int {
         ends.reaches(day, at) == any k in 0..done {
-          orders[k].has_findings and orders[k].period.last >= day and orders[k].at <= at
+          spans[k].has_findings and spans[k].period.last >= day and spans[k].at <= at
         }
       }
     }
 
-    invariant every k in 0..done { is_right_for(listed, orders[k].at, found[orders[k].at]) }
-    invariant every at, entry in listed { entry.event is :continuance(_) or found[at] is none }
-
-    prove every k in 0..orders.size {
-      lies_within(listed, order.at, orders[k].at)
-        == (k < done and orders[k].has_findings and orders[k].period.last >= order.period.last)
+    invariant every k in 0..done {
+      is_first_around_or_none(listed, spans[k].at, found[spans[k].at])
     }
 
-    outer = ends.first_to_reach(order.period.last)
+    invariant every at, entry in listed { entry.event is :continuance(_) or found[at] is none }
+
+    prove every k in 0..spans.size {
+      lies_within(listed, span.at, spans[k].at)
+        == (k < done and spans[k].has_findings and spans[k].period.last >= span.period.last)
+    }
+
+    outer = ends.first_to_reach(span.period.last)
     prove every at: Int {
-      if lies_within(listed, order.at, at) { ends.reaches(order.period.last, at) }
+      if lies_within(listed, span.at, at) { ends.reaches(span.period.last, at) }
     }
 
     prove if outer is some(at) {
-      ends.reaches(order.period.last, at) and not ends.reaches(order.period.last, at - 1)
+      ends.reaches(span.period.last, at) and not ends.reaches(span.period.last, at - 1)
     }
 
-    found[order.at] = outer
-    if order.has_findings { ends.add(order.period.last, order.at) }
+    found[span.at] = outer
+    if span.has_findings { ends.add(span.period.last, span.at) }
   }
 
   found
 }
 
-spec fn is_right_for(listed: [Entry], inner: Int, answer: Int?) -> Bool {
+// The answer is the first continuance that `inner` lies within, or none if there's no such one.
+spec fn is_first_around_or_none(listed: [Entry], inner: Int, answer: Int?) -> Bool {
   match answer {
     some(outer) => is_first_around(listed, inner, outer)
     none => every outer in 0..listed.size { not lies_within(listed, inner, outer) }
   }
 }
 
-// A continuance, and its position among the entries.
-data Order { at: Int, period: Period, has_findings: Bool }
+// The days that a continuance spans, and its position among the entries.
+data Span { at: Int, period: Period, has_findings: Bool }
 
-spec fn is_listed(listed: [Entry], order: Order) -> Bool {
-  listed.get(order.at)?.event is some(:continuance(given))
-    and order.period == given.period
-    and order.has_findings == (given.findings is not none)
+spec fn is_listed(listed: [Entry], span: Span) -> Bool {
+  listed.get(span.at)?.event is some(:continuance(given))
+    and span.period == given.period
+    and span.has_findings == (given.findings is not none)
 }
 
 // Of two that begin together, the one that the other lies within comes first.
-fn Order.rank(self) -> (Int, Int, Bool, Int) {
+fn Span.rank(self) -> (Int, Int, Bool, Int) {
   (@period.first, -@period.last, not @has_findings, @at)
 }
 
-fn outermost_first(listed: [Entry]) -> List<Order> {
-  claim every order in result { is_listed(listed, order) }
+fn outermost_first(listed: [Entry]) -> List<Span> {
+  claim every span in result { is_listed(listed, span) }
   claim every at, entry in listed {
     if entry.event is :continuance(_) {
-      any order in result { order.at == at }
+      any span in result { span.at == at }
     }
   }
 
@@ -96,18 +100,18 @@ fn outermost_first(listed: [Entry]) -> List<Order> {
     every earlier in 0..later { result[earlier].rank() < result[later].rank() }
   }
 
-  var orders = List<Order>()
+  var spans = List<Span>()
   for at, entry in listed {
-    invariant every later in 0..orders.size {
-      every earlier in 0..later { orders[earlier].at < orders[later].at }
+    invariant every later in 0..spans.size {
+      every earlier in 0..later { spans[earlier].at < spans[later].at }
     }
 
-    if entry.event is :continuance(order) {
-      orders.push(Order { at, period: order.period, has_findings: order.findings is not none })
+    if entry.event is :continuance(given) {
+      spans.push(Span { at, period: given.period, has_findings: given.findings is not none })
     }
   }
 
-  orders.sorted_by(order => order.rank())
+  spans.sorted_by(span => span.rank())
 }
 
 // The positions of some continuances, by their last days. One is dropped if another is earlier in

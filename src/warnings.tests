@@ -161,14 +161,14 @@ test "a continuance that's entered again, to shorten, undo or dispute it, is poi
 type Few = Int where 0 <= it <= 5
 type Stance = with_findings | disputed | without_findings
 
-// A continuance of April 2026. There are few days to choose from, so that many share an end.
-data Order { notice: Few, first: Few, more_days: Few, stance: Stance }
+// There are few days to choose from, so that many share an end.
+data AprilContinuance { notice: Few, first: Few, more_days: Few, stance: Stance }
 
-fn Order.days(self) -> List<Int> {
+fn AprilContinuance.days(self) -> List<Int> {
   List.filled_by(@more_days + 1, n => day("2026-04-01") + @first + n)
 }
 
-fn Order.line(self) -> Text {
+fn AprilContinuance.line(self) -> Text {
   first = day("2026-04-01") + @first
   span = "continuance from {iso(first)} through {iso(first + @more_days)}"
   event = match @stance {
@@ -181,11 +181,11 @@ fn Order.line(self) -> Text {
 }
 
 test "just the continuances whose days all lie within another are pointed out, in order of line" (
-  orders: List<Order>,
+  granted: List<AprilContinuance>,
 ) {
   var expected = List<Text>()
-  for at, inner in orders {
-    for other, outer in orders {
+  for at, inner in granted {
+    for other, outer in granted {
       if other == at or outer.stance is :without_findings { continue }
       if not inner.days().all(one => outer.days().has(one)) { continue }
       if inner.days() == outer.days() and inner.stance is not :without_findings and at < other {
@@ -199,7 +199,7 @@ test "just the continuances whose days all lie within another are pointed out, i
     }
   }
 
-  lines = orders.map(order => order.line())
+  lines = granted.map(one => one.line())
   found = warnings_for(lines)
   expect found.first_items(expected.size) == expected
   expect found.count(warning => warning.contains("lies within")) == expected.size
