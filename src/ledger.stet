@@ -59,9 +59,12 @@ pub fn count(start: Day, limit: Limit, excluded: [Period], trial: Day? = none) -
     result.counted_through(day) == countable_days(excluded, start, day)
   }
 
+  // With no trial, only the limit keeps the count going, and every row is already past the start.
+  // Choosing this day once is faster than asking on each day whether there's a trial.
+  at_least_through = trial else start
   var rows = List<Row>(), day = start, counted = 0, deadline = start
   var next = 0  // The first period that isn't over by `day`.
-  while counted < limit or (trial is some(trial_day) and day < trial_day) {
+  while counted < limit or day < at_least_through {
     invariant day == start + rows.size and accounts_for_each_day(rows, start, excluded)
     invariant counted == countable_days(excluded, start, day)
     invariant 0 <= next <= excluded.size and every at in 0..next { excluded[at].last < day }
