@@ -1,148 +1,152 @@
 # Speedy trial clock
 
-Works out the last day on which a defendant can be brought to trial under the federal Speedy Trial Act, 18 U.S.C. § 3161, from a text file of docket events. It shows the deadline, any warnings and a day-by-day ledger in your pager, and copies the deadline to the clipboard. It also checks your trial date, and shows the count without the periods that you dispute. It does the arithmetic: whether a delay is reasonable, or findings are enough, is for you to judge. NOTES.md lists the readings of the law that it follows.
+This command works out the last day on which a defendant can be brought to trial under the federal Speedy Trial Act, 18 U.S.C. § 3161. It's for a defense lawyer who keeps each client's docket as a text file of dated events. It shows the deadline, any warnings and a day-by-day ledger, and copies the deadline to the clipboard. It also checks your trial date, and counts again without the periods that you dispute.
+
+Read [Limits](#limits) before you rely on a date. [NOTES.md](NOTES.md) has the finer rules.
 
 ## Running it
+This docket is in [examples/doe.txt](examples/doe.txt):
+
+    # United States v. Doe
+    2026-03-02 indictment
+    2026-03-09 arraignment
+    2026-03-20 motion filed: suppress
+    2026-04-10 motion submitted: suppress
+    2026-05-22 motion decided: suppress
+    2026-05-01 continuance through 2026-06-01 with findings: new counsel needs time to prepare
+    2026-06-10 competency exam ordered
+    2026-07-15 competency decided
+    2026-07-06 codefendant delay began: Roe in hospital
+    2026-07-24 codefendant delay ended: Roe in hospital
+    2026-08-03 continuance through 2026-08-14 without findings
+    2026-08-24 motion filed: dismiss count 2
+
+From the project's folder, build the command and count that docket:
+
     stet build -o tmp/speedy-trial
     tmp/speedy-trial examples/doe.txt --as-of 2026-09-01
 
-The report begins:
+The report opens in your pager, and begins like this:
 
     PROVISIONAL deadline: Wednesday, September 23, 2026
     The clock started on 2026-03-09. To the deadline: 70 days counted, 128 excluded.
     As of 2026-09-01: 48 days counted, 22 left.
 
-and the clipboard gets `September 23, 2026 (provisional)`. Once nothing is open or dated after today, it gets just the date. If the copy fails, the report's second line is `The deadline was NOT copied to the clipboard.`
+The deadline is provisional because the last motion is undecided, so the clipboard gets `September 23, 2026 (provisional)`. Once nothing is open or dated after today, the deadline is final and the clipboard gets just the date.
 
-| Option | |
+| Option | What it does |
 |-|-|
-| `--as-of DATE` | Count as of this day, and not today |
-| `--limit DAYS` | Use another limit than 70 days |
-| `--no-copy` | Leave the clipboard alone |
-| `--brief` | Print one line in place of the report, and copy the deadline as YYYY-MM-DD |
+| `--as-of DATE` | Counts as of this day, and not today. |
+| `--limit DAYS` | Uses another limit than 70 days. |
+| `--no-copy` | Leaves the clipboard alone. |
+| `--brief` | Prints one line in place of the report, and copies the deadline as YYYY-MM-DD. |
 
-The pager is `less`, or what `PAGER` names. On Linux, copying needs `wl-copy`, `xclip` or `xsel`. The exit code is 1 for a docket that can't be counted, 2 for a bad option or file, or a bad time zone without `--as-of`, 3 if the report couldn't be shown, and 141 if a pipe closed before its end. After the report, whole or not, the command says whether the deadline was copied. If only the copy fails, it exits with 0.
+The pager is `less`, or what `PAGER` names. On Linux, copying needs `wl-copy`, `xclip` or `xsel`.
 
-When a refused docket, an unreadable file or a bad time zone stops the command, the clipboard may still hold another client's date. So, except under `--no-copy`, standard error ends with `speedy-trial: nothing was copied, so the clipboard is as it was`.
+Unless you give `--no-copy`, the command says on standard error whether it copied the deadline, since the clipboard may still hold another client's date. It does so after the report, whole or not. If the copy failed, the report's second line says so too. If a refused docket, an unreadable file or a bad time zone stops the command, it ends with `speedy-trial: nothing was copied, so the clipboard is as it was`.
 
-## One line for each client
-With `--brief`, the command prints one line, with no pager. It begins with the deadline, so a list sorts by date:
+The exit code is 0 once the report is shown, even if the copy failed. It's 1 for a docket that can't be counted, and 2 for a bad option, a file that's unreadable or isn't UTF-8, or a bad time zone without `--as-of`. It's 3 if the report couldn't be shown, and 141 if a pipe closed before its end.
 
-    for docket in *.txt; do speedy-trial "$docket" --brief --no-copy; done | sort
-
-    2024-03-07  poe.txt: the limit was reached 7 days ago; 2 warnings.
-    2024-03-17  roe.txt: 2 days counted, 4 left; trial LATE by 2; 1 warning.
-    2024-03-18  doe.txt: 2 days counted, 4 left.
-
-After the docket's name come the count from the report's "As of" line, the verdict on any trial date, and the number of warnings if there are any. Run it without `--brief` to read them, or to see the counts without disputed periods. A docket that's refused gets no line, but its usual exit code and message, which begins with its name: `speedy-trial: roe.txt: line 3: …`.
-
-The clipboard gets the deadline as `2024-03-18`. A provisional deadline keeps its mark: its line ends with `(provisional).`, and the clipboard gets `2024-03-18 (provisional)`. The message on whether it was copied goes to standard error, so it stays out of your list.
-
-## The docket
-Each line is a date, as YYYY-MM-DD, and an event, as in `2026-03-20 motion filed: suppress`. The lines can be in any order, and those that begin with `#` are comments. [examples/doe.txt](examples/doe.txt) is a whole docket.
+## Writing a docket
+Each line is a date, as YYYY-MM-DD, and an event. The lines can be in any order, and those that begin with `#` are comments. If a line is at fault, you get no deadline, and a message that begins with the docket's name and the line's number.
 
 | Event | What it does |
 |-|-|
-| `indictment` or `information` | The clock starts on this day or at the first appearance, whichever is later. The next day is day 1 |
-| `first appearance` | |
-| `arraignment` | Is an appearance, and its own day is excluded |
-| `motion filed: NAME`, `motion decided: NAME` | Excludes those days and the days between. A withdrawn motion is `decided` too |
-| `motion submitted: NAME` | The motion is under advisement, and excludes at most 30 more days |
-| `competency exam ordered: NAME`, `competency decided: NAME` | Excludes those days and the days between |
-| `codefendant delay began: NAME`, `codefendant delay ended: NAME` | The same. A severance ends the delay |
-| `continuance through DATE with findings: TEXT` | Excludes the line's day through DATE. If it begins later, write `continuance from DATE through DATE …` |
-| `continuance through DATE without findings` | Excludes nothing |
-| `trial set for DATE` | Sets the trial date, and excludes nothing |
+| `indictment` or `information`, and `first appearance` | The clock starts on the later of the two. The next day is day 1. |
+| `arraignment` | It's an appearance, and its own day is excluded. |
+| `motion filed: NAME`, `motion decided: NAME` | Those days and the days between are excluded. A withdrawn motion is `decided` too. |
+| `motion submitted: NAME` | The motion is under advisement, and excludes at most 30 more days. |
+| `competency exam ordered: NAME`, `competency decided: NAME` | Those days and the days between are excluded. |
+| `codefendant delay began: NAME`, `codefendant delay ended: NAME` | Those days and the days between are excluded. A severance ends the delay. |
+| `continuance through DATE with findings: TEXT` | The line's day through DATE is excluded. If it begins later, write `continuance from DATE through DATE …`. |
+| `continuance through DATE without findings` | Nothing is excluded, and any text after a colon is ignored. |
+| `trial set for DATE` | It sets the trial date. Nothing is excluded, and any text after a colon is ignored. |
 
 NAME ties a matter's lines together, so spell it the same on each, capitals included, and give each motion, exam or delay its own. One of each kind can go without a name.
 
-Findings are refused if their letters and digits alone, ignoring capitals, spell just `none`, `no`, `na`, `tbd` or `nofindings`, as `None.`, `N/A` and `(no findings)` do. Write `without findings` instead. Any other words are taken as findings, even `none given`.
-
-An indictment, information, first appearance or arraignment takes no name, and is always your client's. Text after a colon on such a line is ignored, with a warning, so keep a codefendant's appearance in a comment. Text after `without findings:` is ignored too.
-
 A motion, exam or delay that hasn't ended is **open**. It's excluded through the as-of day, or its 30th day under advisement if that's earlier, and the deadline is provisional.
 
-To try a ruling that you expect, enter it and give a later `--as-of`. Each line that's dated after today gets a warning, and makes the deadline provisional.
+An event that's dated after the as-of day is refused. To try a ruling that you expect, enter it and give a later `--as-of`. Each line that's dated after today gets a warning, and makes the deadline provisional.
 
-A period of more than 365 days gets a warning, since a year may be mistyped. It's still excluded, and that warning doesn't make the deadline provisional.
+Three warnings point out likely slips. They change no count, and don't make the deadline provisional.
+- A period of more than 365 days may have a mistyped year.
+- So may any line but the indictment or information that's dated before your client's earliest appearance. Or you may have left out an earlier appearance.
+- A continuance that lies within another with findings may have been meant to change it. A later line never does that, so to shorten, undo or dispute a continuance, edit its own line.
 
-A line that's dated before the earliest first appearance or arraignment gets a warning, unless it's the indictment or information. Its year may be mistyped, or you may have left out an earlier appearance. The line is still taken as it's dated, and that warning doesn't make the deadline provisional. A missing appearance with no line before the arraignment, or a wrong year on the indictment or an appearance, may go unnoticed.
+## The trial date and disputed periods
+Enter each order that sets the trial. The latest dated order governs, wherever it is in the file. To mark a period that you object to, write `disputed` after the date of the line that begins it. That's allowed on a motion, an exam, a codefendant's delay and a continuance with findings, and refused on any other line. [examples/roe.txt](examples/roe.txt) has a trial date and two disputes:
 
-A later line never changes an earlier continuance. To shorten, undo or dispute one, edit its own line. A continuance, with or without findings, whose days all lie within one other continuance with findings gets a warning, which names the first such line in the file. They may share a first or last day, and of two with findings and the same days, only the later line gets it. A partial overlap gets no warning. The warning changes no count, and doesn't make the deadline provisional.
+    # United States v. Roe
+    2026-06-01 indictment
+    2026-06-01 first appearance
+    2026-06-15 disputed continuance through 2026-07-06 with findings: crowded calendar
+    2026-07-01 disputed motion filed: detain
+    2026-07-10 motion decided: detain
+    2026-07-10 trial set for 2026-09-02
 
-## The trial date
-Enter each order that sets the trial, as in `2024-03-05 trial set for 2024-03-15`. Text after a colon is ignored. The latest dated order governs, wherever it is in the file, and the trial may be after the as-of day. A trial before its own order is refused, and so is the later line of two orders with the same date.
+Count it in the same way:
 
-The days after the start that aren't excluded are counted through the trial day, and the trial is late if they exceed the limit. So a trial after the deadline is in time if every day since the deadline is excluded. Under the "As of" line is a line like one of these:
+    tmp/speedy-trial examples/roe.txt --as-of 2026-09-01
 
-    Trial is set for 2024-03-15, with 9 days counted: LATE by 3.
-    Trial is set for 2024-03-05, with 1 day counted: in time, 5 to spare.
+Its report begins like this:
 
-The trial's row in the ledger is marked `<- trial`. If it's after the deadline, the ledger runs on to it, and so do the merged periods' "days excluded". A trial date that's before the as-of day gets a warning.
+    Final deadline on this docket: Saturday, September 5, 2026
+    The clock started on 2026-06-01. To the deadline: 70 days counted, 26 excluded.
+    As of 2026-09-01: 66 days counted, 4 left.
+    Trial is set for 2026-09-02, with 67 days counted: in time, 3 to spare.
 
-## Disputed periods
-To mark a period that you object to, write `disputed` after its line's date, as in `2024-03-06 disputed motion filed: detain`. It's allowed on `motion filed`, `competency exam ordered`, `codefendant delay began` and a continuance with findings, and refused on any other line.
-
-The period is still excluded, since the court hasn't agreed with you, and is labeled `(disputed)`. The report gives the count without each such period alone and, if there are several, without them all:
+    Warnings
+      The deadline is on a weekend, and hasn't been moved. See Fed. R. Crim. P. 45(a).
 
     If disputed periods fall
-      Line 3: deadline 2024-03-12, trial in time, 0 to spare.
-      Line 4: deadline 2024-03-11, trial LATE by 1.
-      All: deadline 2024-03-08, trial LATE by 4.
+      Line 4: deadline 2026-08-20, trial LATE by 13.
+      Line 5: deadline 2026-09-01, trial LATE by 1.
+      All: deadline 2026-08-10, trial LATE by 23.
 
-A day that any remaining period covers stays excluded, so an objection may be worth nothing. Without a trial date, each line stops after the deadline. When the headline is provisional, these lines and the trial's say `(provisional)` too. Neither a trial date nor a dispute moves the headline's date or the clipboard's.
+The trial is late if the days counted through its day exceed the limit. So a trial after the deadline is in time if every day since the deadline is excluded. A trial date that's before the as-of day gets a warning.
 
-## What's proved
-The proofs are about the count. What each line of the docket means is only tested, and so is most of the text that you read: see "Only tested" below. The proofs don't rule out a crash.
+A disputed period is still excluded, since the court hasn't agreed with you. The report gives the count without each such period alone and, if there are several, without them all. A day that any remaining period covers stays excluded, so an objection may be worth nothing. When the deadline is provisional, these lines and the trial's say `(provisional)` too.
 
-**Reading the docket**
-- No line is skipped. Each one that isn't blank or a comment becomes one event, or the docket is refused at the first line that can't be understood.
-- A line that's understood is refused, by its number, for just these faults, and a docket that has one never gets a deadline:
-  - It's dated after the as-of day.
-  - It repeats an event that can only happen once, or is a second trial order of the same date.
-  - It submits or ends a matter that hasn't begun by then, or ends a motion before it was submitted.
-- Otherwise the count gives a deadline, unless the clock hasn't started or the limit isn't reached by the end of the year 9999.
+## One line for each client
+With `--brief`, the command prints one line, with no pager. The line begins with the deadline, so a list sorts by date. This loop counts the two dockets above and [examples/poe.txt](examples/poe.txt):
 
-**The count**
-- The clock starts on the first day by which there has been both an indictment and an appearance.
-- The merged periods never overlap, and cover exactly the days that some event excludes.
-- Each day after the start, through the deadline or a later trial, is either counted or excluded, never both. The counted days through the deadline total exactly the limit, and the deadline is the last of them.
-- A continuance that's entered as `without findings` excludes nothing.
-- For the same as-of day and limit, none of these moves the deadline's date: such a continuance, a trial order, the word `disputed`, the order of the lines, or the day on which you run the command.
-- The deadline is provisional exactly when something is open or a line is dated after today, whatever `--as-of` says.
-- A warning is raised for each open matter, each line that's dated after today, each period of more than 365 days, and a trial date that's before the as-of day.
-- So is one for each line but the indictment that's dated before the earliest appearance, and for each continuance that lies within another with findings. That other is the first such in the file.
+    for docket in examples/*.txt; do tmp/speedy-trial "$docket" --as-of 2026-09-01 --brief --no-copy; done | sort
 
-**The trial and disputed periods**
-- The trial date is that of the latest dated order. The days counted to it are those after the start, through the trial day, that no event excludes.
-- Each disputed period gets a count without it. If there are two or more, there's also a count without them all.
-- Such a count follows the same rules as the headline's, and excludes exactly the days that some remaining event excludes. Its deadline is never later than the headline's, and it never counts fewer days to the trial.
-- A verdict is `LATE` if the days counted exceed the limit, and `in time` if they don't.
-- When the headline is provisional, the trial's line and each count without disputed periods are marked `(provisional)`.
+It prints this list:
 
-**What you get**
-- The report or the brief line, and whatever is copied, come from one count: that of the file you named, with your limit and as-of day.
-- The report begins with its headline, which has the deadline and rightly says `PROVISIONAL` or `Final`. The mark in the ledger, `<- PROVISIONAL deadline` or `<- deadline`, agrees with it.
-- With `--brief`, no pager is started. The line begins with the report's deadline, has the same "As of" count and trial verdict as the report, and ends with `(provisional).` if the deadline is provisional.
-- A final deadline is copied alone, in words or, with `--brief`, as YYYY-MM-DD. A provisional one is copied with `(provisional)` at its end.
-- Every refusal of what a docket holds has a message that begins with the docket's name. Printing it, and how an odd name is shown, are only tested.
-- A run that succeeds has tried to copy the deadline, except under `--no-copy`, which never does.
-- The line under the headline says that the deadline was NOT copied exactly when the copy was tried and failed. There's also a closing message on the copy, even if the report fails.
-- A run with good options that stops before the copy says that nothing was copied, except under `--no-copy`. A run that prints that message has left the clipboard alone.
+    2026-08-24  examples/poe.txt: the limit was reached 8 days ago; 1 warning.
+    2026-09-05  examples/roe.txt: 66 days counted, 4 left; trial in time, 3 to spare; 1 warning.
+    2026-09-23  examples/doe.txt: 48 days counted, 22 left; 3 warnings (provisional).
 
-**Checked on every run:** the file is UTF-8, a trial isn't before its order, only the four kinds of line are disputed, a continuance doesn't end before it begins, its findings have a visible letter or digit and aren't one of the five refused words, and the limit is at least 1.
+Run a docket without `--brief` to read its warnings, or to see the counts without disputed periods. A docket that's refused gets no line, only its message on standard error.
 
-**Only tested**
-- What goes in: which lines can be understood and what they mean, reading the options, the usual limit of 70 days, and finding today's date.
-- The figures that you read: the days counted and left in the "As of" count, the number in `LATE by 3` or `5 to spare`, the other totals of days, and the writing out of every date, including the deadline's.
-- The rest of the report: that it prints each warning, ledger row, trial line and count without disputed periods, in order and with the right dates and verdicts, and that nothing else in it calls a provisional deadline final.
-- The warnings' wording, order and line numbers, the warnings that aren't named above, and that none is raised without cause.
-- The rest of the brief line: the docket's name, the number of warnings, and that a final deadline has no mark.
-- The command itself: its messages and exit codes, that it adds no refusal of its own to a docket that it has read, that a closed pipe doesn't cut off the message on the copy, and getting the text to the pager and the clipboard (with stand-ins for both).
+## Limits
+The command does the arithmetic. Whether a delay is reasonable, or findings are enough, is for you to judge.
 
-**How it's tested**
-- On generated dockets, the report and the clipboard are compared with a separate, slow count. The count without a disputed period is compared with the slow count of a docket that never had it. The brief line is compared with both the slow count and the report.
-- A fault that's planted in a generated docket has to give its line and no deadline. Each form of line is also tried with a character or a word lost or added at each place before its colon, and with spaces, accents and invisible characters that don't change how it looks.
-- The warnings of continuances within another are compared with a search of every pair, day by day, and those of lines before the first appearance are tried with either appearance left out. Each kind of refusal is tried with odd names, and with and without `--brief` and `--no-copy`.
-- The five words that aren't findings are tried in generated capitals and punctuation, and with a letter or digit added.
-- Each date from 1970 through 2100 is compared with a calendar that's kept by hand.
+**Some of the law is left out.**
+- Holidays aren't known. A deadline on a weekend gets a warning, one on a holiday doesn't, and neither is moved.
+- Transport to a competency exam isn't capped as in § 3161(h)(1)(F), so all the time from the order to the decision is excluded.
+- Retrials and reindictment aren't modeled. A docket has one indictment or information, a second is refused, and a superseding one doesn't restart the clock.
+
+**Some lines don't do what they seem to.**
+- Findings such as `none made` still exclude their days, with no warning. The only words that are refused are `none`, `no`, `N/A`, `TBD` and `no findings`, in any capitals or punctuation. If the judge made none, write `without findings`.
+- `trial set for DATE: vacated` leaves the date standing, with no warning.
+- `(disputed)` at a line's end disputes nothing. The word has to come straight after the date.
+- An indictment, information, first appearance or arraignment is always your client's, even `arraignment: Roe`. The text after its colon is ignored, with a warning, so keep a codefendant's appearance in a comment.
+
+**Some slips aren't caught, or are hard to see.**
+- A wrong year on the indictment or an appearance may go unnoticed. So may a missing first appearance, if no other line is dated before the arraignment.
+- A motion with no `motion submitted` line is excluded for as long as it's pending, with a warning once that's over 30 days.
+- A pasted direction mark, or a comment that's indented with a no-break space, gets the docket refused. You can't see either, so retype the line that the message names.
+
+## What's proved, and what's only tested
+What's proved holds for every docket, but doesn't rule out a crash. What's only tested was tried on examples and generated inputs, such as dockets whose reports are compared with a separate, slow count. `stet prove` checks the proofs, and `stet test --scripts` runs the tests.
+
+| Subject | Proved | Only tested |
+|-|-|-|
+| Reading the docket | No line is skipped. A docket gets no deadline if a line can't be understood, is after the as-of day, repeats what can only happen once, or submits or ends a matter out of order. | Which lines can be understood and what they mean is only tested, as are the options and finding today's date. |
+| The count | The clock starts once there's an indictment and an appearance. Merged periods never overlap, and cover exactly the days that some event excludes. Each day is counted or excluded, never both, and the deadline is the day on which the limit is reached. A continuance `without findings` never moves it. | The usual limit of 70 days, the printed totals and ledger rows, and the writing out of every date are only tested. |
+| The provisional mark | The deadline is provisional exactly when something is open or a line is dated after today. It's then marked in the headline, the ledger, the brief line and the clipboard's text. | It's only tested that nothing else in the report calls it final. |
+| The trial and disputes | The latest order governs, and the verdict is `LATE` exactly when the days counted exceed the limit. A period that falls frees only the days that nothing else covers, and never gives a later deadline. Neither a trial date nor a dispute moves the headline's date. | The number in `LATE by 13` or `3 to spare`, and printing the counts without disputed periods, are only tested. |
+| Warnings | One is raised for each open matter, each line after today, each of the three likely slips, and a trial date that has passed. | The other warnings are only tested. So are the wording, order and printing of them all, and that none is raised without cause. |
+| What's shown and copied | The report or the brief line, and whatever is copied, come from one count of the file that you named. The report says that the copy failed exactly when it did. A run that says that nothing was copied has left the clipboard alone. | The rest of the messages, the exit codes, and reaching the pager and the clipboard are only tested, with stand-ins for both. |

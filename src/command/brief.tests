@@ -13,6 +13,24 @@ fn expect_brief(name: Str, docket: Str, options: Str, line: Str) {
   })
 }
 
+const examples = embed "../../examples/"
+
+test "the example dockets give the list in README.md" {
+  var list = List<Text>()
+  with_docket("", () => {
+    for (name, docket) in examples {
+      write_file("examples/{name}", docket)
+      list.push(run_without_copy("examples/{name} --as-of 2026-09-01 --brief").stdout)
+    }
+  })
+
+  expect list.sorted() == [
+    "2026-08-24  examples/poe.txt: the limit was reached 8 days ago; 1 warning.\n",
+    "2026-09-05  examples/roe.txt: 66 days counted, 4 left; trial in time, 3 to spare; 1 warning.\n",
+    "2026-09-23  examples/doe.txt: 48 days counted, 22 left; 3 warnings (provisional).\n",
+  ]
+}
+
 test "the brief line has the deadline, the docket's name and the count" {
   expect_brief(
     "doe.txt",
