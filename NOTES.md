@@ -15,30 +15,32 @@
 12. The brief line gives the same deadline, counts and verdict as the full report.
 
 ## Other rules that a user would notice
-- The federal Speedy Trial Act, 18 U.S.C. § 3161, applies, with its limit of 70 days.
-- The first and last days of every period are both excluded.
-- A continuance has a fixed end, so it isn't open, even while it's still running.
-- The deadline stays the last counted day, also on a weekend or a holiday, or when a period begins the next day.
-- `first appearance: Roe` counts as my client's, with a warning. So does an indictment, an information or an arraignment with text after it, and `arraignment: Roe` excludes its day.
-- An event that's dated after the as-of day, which is today unless `--as-of` gives another, is refused. A continuance may run past that day, and a trial may be set for after it.
-- Any line that's dated after today makes the deadline provisional, even one that excludes nothing. Only the date that begins the line matters.
-- If the time zone can't be read, the command needs `--as-of`, and today is the date in UTC.
-- A continuance can't begin before the day of its order. Findings with no visible letter or digit are refused.
+### Reading the docket
 - An event's line is read as it looks. No-break and other spaces are plain spaces, invisible characters such as a soft hyphen are dropped, and an accent can be typed either way.
-- Two trial orders with the same date are refused even if they agree, or a later order governs. Orders of different dates may name the same trial day.
-- A trial on or before the day that the clock starts has 0 days counted, and no row in the ledger.
-- An open period is excluded only through the as-of day in the count to a later trial, too.
-- The overview's "To the deadline" figures stop at the deadline, even if the ledger runs on to the trial.
-- A disputed period falls whole, and nothing else on the docket changes with it. The warnings are about the docket as it stands, and not about the counts without disputed periods.
-- A docket has one indictment or information. A superseding one doesn't restart the clock, and a second such line is refused. Retrials, and the limit on transport time in § 3161(h)(1)(F), aren't modeled.
+- A docket that has a control character other than a tab is refused, even in a comment. So is one whose clock hasn't started, or whose deadline is after the year 9999.
+- A matter can't be submitted or end before it begins, and a motion can't be decided before it's submitted.
+- A continuance can't begin before the day of its order, or end before it begins. Findings with no visible letter or digit are refused.
+- A trial can't be before its order. Of two trial orders with the same date, the later line is refused, even if they agree or a later order governs. Orders of different dates may name the same trial day.
+- A line is after today, after the as-of day or before the first appearance only by the date that begins it. So a continuance may run past the as-of day, and a trial may be set for after it.
+- If the time zone can't be read and `--as-of` is given, today is the date in UTC.
+
+### The count
+- A continuance has a fixed end, so it isn't open, even while it's still running.
+- The deadline is the last counted day, even when a period begins the next day.
 - An undecided motion keeps the deadline provisional even after its 30 days under advisement have run, or if it was filed after the deadline.
-- A motion with no `motion submitted` line is excluded for as long as it's pending, with a warning once that's over 30 days.
+- A trial on or before the day that the clock starts has 0 days counted, and no row in the ledger.
+- A disputed period falls whole and alone. The warnings are about the docket as it stands.
+
+### Warnings
+- A continuance without findings, a period that begins after the deadline, and a motion whose 30 days under advisement have run out each get a warning.
+- Warnings come in these groups, each in order of line number: lines still to come; long periods; lines before the first appearance; continuances within another; open periods; long advisements and periods after the deadline; missing findings and ignored text; a deadline on a weekend; and a trial date that has passed.
 - A period's length, for the warning on more than 365 days, is as it's listed before merging, with both ends. That includes an open period, and days before the start or after the deadline.
-- Warnings of lines that are still to come are first, and then those of long periods, of lines before the first appearance and of continuances within another, each in order of line number. The others follow, and that of a trial date which has passed is last.
-- For the warning on a line before the first appearance, only the date that begins the line matters. A line on that same day gets none, and nor does one between the appearance and a later indictment.
-- Whether a continuance lies within another goes by its days and its place in the file, and not by the date of its order. A disputed one still stands, so another can lie within it.
-- A continuance without findings, a period that begins after the deadline, and a deadline on a weekend each get a warning. Holidays aren't known.
+- A line on the day of the first appearance isn't before it, and nor is one between the appearance and a later indictment.
+- A continuance, with or without findings, lies within another with findings if all its days do, whatever the dates of their orders and even if that other is disputed. They may share a first or last day, but a partial overlap gets no warning. Of two with findings and the same days, only the later line gets it. The warning names the first such other in the file.
+
+### What's printed
+- The trial's row in the ledger is marked `<- trial`. If it's after the deadline, the ledger and the merged periods' "days excluded" run on to it, while the "To the deadline" figures stop at the deadline.
+- A disputed period is labeled `(disputed)`. Without a trial date, each count without disputed periods gives just its deadline.
 - Counts of days and of warnings take commas, and a line's number doesn't.
-- With `--brief` there's no report, so only the message on standard error says how the copy went. The line is the same either way.
+- With `--brief`, only the message on standard error says how the copy went.
 - In the brief line and in a refusal of what a docket holds, a control character, a direction mark or a byte that isn't UTF-8 in the docket's name is shown as `�`, so that each docket has just one line.
-- A docket that has a control character other than a tab is refused, even in a comment. So is one that isn't UTF-8, whose clock hasn't started, or whose deadline is after the year 9999.
